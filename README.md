@@ -1,0 +1,3 @@
+# Outback Tracking Dish
+
+A TCP server that plays a satellite dish's mount, for the people writing its scheduler.

@@ -1,0 +1,78 @@
+// These tests run the real main on a simulated network.
+import tasks
+import server/scenarios { checkpoint, send_sigterm, write_bytes }
+
+fn with_server(scenario: fn()) {
+  scenarios.run(main, settings: ["--listen", "127.0.0.1:8090"], scenario)
+}
+
+// Sends a request on the named connection, and returns the reply without its last newline.
+fn ask_as(connection: Str, request: Str) -> Text {
+  write_bytes(connection, "{request}\n", 1s).bytes().utf8_lossy().trim_suffix("\n")
+}
+
+fn ask(request: Str) -> Text { ask_as("scheduler", request) }
+
+// Returns the code in a refusal, or else the whole reply.
+fn refusal_of(request: Str) -> Text {
+  reply = ask(request)
+  if reply.words().list() is ["error", code, ..] { code } else { reply }
+}
+
+// Returns just the named fields of the status, as in "time=0 mode=idle".
+fn status(names: Str) -> Text {
+  reply = ask("status")
+  reply.words().filter(field => names.words().has(field.cut('=').0)).join(" ")
+}
+
+test "clients share a clock, which moves only when it's told to" with scenarios {
+  with_server(() => {
+    expect ask_as("other", "advance 90") == "ok time=90"
+    scenarios.wait(10s)
+    expect status("time") == "time=90"
+    expect ask("reset 1800000000") == "ok"
+    expect ask("advance 1") == "ok time=1800000001"
+    expect ask("reset") == "ok"
+    expect status("time") == "time=0"
+  })
+}
+
+test "the clock can't go back, leap too far or run off its end" with scenarios {
+  with_server(() => {
+    expect refusal_of("advance") == "bad_arguments"
+    expect refusal_of("advance -1") == "bad_time"
+    expect refusal_of("advance 99999999999999999999") == "bad_time"
+    expect refusal_of("advance 1209601") == "too_far_ahead"
+    expect ask("reset 99999999999") == "ok"
+    expect refusal_of("advance 2") == "too_far_ahead"
+    expect ask("advance 1") == "ok time=100000000000"
+    expect status("time") == "time=100000000000"
+  })
+}
+
+test "a line that isn't a command closes the connection" with scenarios {
+  with_server(() => {
+    reply = write_bytes("stranger", "{each("hello", "")}\nadvance 5\n", 1s)
+    expect reply.bytes() == "error unknown_command that isn't a command\n"
+    expect reply.is_closed()
+    expect status("time") == "time=0"
+  })
+}
+
+test "clients that advance at once each move the clock" with scenarios {
+  with_server(() => {
+    replies = simulate(only: [], () => tasks.map_index(3, i => ask_as("client-{i}", "advance 1")))
+    expect replies.sorted() == ["ok time=1", "ok time=2", "ok time=3"]
+  })
+}
+
+test "a shutdown doesn't wait for an idle client" with scenarios {
+  with_server(() => {
+    expect ask("advance 1") == "ok time=1"
+    since = checkpoint()
+    send_sigterm()
+    expect since.exit_codes() == [0]
+    elapsed_ms = checkpoint().at - since.at
+    expect elapsed_ms < 1000
+  })
+}

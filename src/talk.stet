@@ -1,0 +1,61 @@
+// Handles one connection: it reads each request, runs it on the mount, and sends the reply.
+import net
+import shared_state { SharedState }
+import tasks
+import server/listener
+import ./command { Command }
+import ./mount { Mount }
+import ./refusal { Refusal }
+
+const max_line_size = 1 << 20
+
+// All connections share one mount. A change runs on a draft, so a refused one leaves no trace.
+pub shared port Station = SharedState<Mount>
+
+pub const options: listener.Options = listener.Options {
+  idle_timeout: 1h,  // A scheduler may have nothing to say between passes.
+  read_timeout: 60s,
+  shutdown_timeout: 4s,
+  files_per_connection: 0,
+  limits: tasks.Limits { cpu: :per_slice(10s), memory: 64 * max_line_size },
+}
+
+pub fn handle_connection(edit connection: listener.Connection) {
+  loop {
+    connection.mark_idle()  // A shutdown doesn't wait for a connection that is between requests.
+    line = connection.read_line(max_line_size)
+    reply = run(command.parse(line)) catch refusal {
+      // The client may be speaking some other protocol, so nothing more of it is run.
+      if refusal is :unknown_command { return connection.send(refusal.reply()) }
+      refusal.reply()
+    }
+
+    connection.send(reply)
+  }
+}
+
+fn run(request: Command) -> Text fails Refusal {
+  match request {
+    :status => shared_state.read(Station, mount => "ok time={mount.now}\n")
+    :advance(seconds) => shared_state.change(Station, (mount, _) => {
+      mount.advance(seconds)
+      "ok time={mount.now}\n"
+    })
+    :reset(now) => change(mount => { mount = Mount.new(now) })
+  }
+}
+
+// Makes a change whose reply is a plain "ok".
+fn change(apply: pure fn(edit Mount) fails Refusal) -> Text fails Refusal {
+  shared_state.change(Station, (mount, _) => apply(edit mount))
+  "ok\n"
+}
+
+// The listener calls this whenever a connection ends, unless handle_connection returned normally.
+pub fn send_goodbye(socket: net.Conn, reason: listener.EndReason) {
+  match reason {
+    :full => _ = Net.write(socket, Refusal.server_full.reply())
+    :too_long => _ = Net.write(socket, Refusal.line_too_long.reply())
+    :draining | :idle | :stopped(_) | :closed | :aborted => {}
+  }
+}
