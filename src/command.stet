@@ -1,10 +1,20 @@
 // Parses a request, and checks the range of each number in it.
+import ./angle { Azimuth, Elevation }
 import ./clock { Time }
+import ./pass { Pass, Point }
 import ./refusal { Refusal }
 
-pub type Command = status | advance(seconds: Time) | reset(now: Time)
+const max_name_size = 64
 
-type Verb = status | advance | reset
+pub type Command =
+  | status
+  | advance(seconds: Time)
+  | reset(now: Time)
+  | book(pass: Frozen<Pass>)
+  | cancel(name: Text)
+  | passes
+
+type Verb = status | advance | reset | pass | cancel | passes
 
 pub fn parse(line: [u8]) -> Command fails Refusal {
   text = line.utf8_lossy()
@@ -15,10 +25,40 @@ pub fn parse(line: [u8]) -> Command fails Refusal {
     (:advance, [seconds]) => :advance(parse_time(seconds))
     (:reset, []) => :reset(0)
     (:reset, [now]) => :reset(parse_time(now))
+    (:pass, [name, ..]) => {
+      :book(Frozen.of(Pass.new(parse_name(name), words[2..].map(word => parse_point(word)))))
+    }
+    (:cancel, [name]) => :cancel(parse_name(name))
+    (:passes, []) => :passes
     else => fail Refusal.bad_arguments
   }
 }
 
 fn parse_time(word: Str) -> Time {
   Time.of(word.to_int() else fail Refusal.bad_time) else fail Refusal.bad_time
+}
+
+fn parse_azimuth(word: Str) -> Azimuth {
+  Azimuth.of(angle.parse(word) else fail Refusal.bad_azimuth) else fail Refusal.bad_azimuth
+}
+
+fn parse_elevation(word: Str) -> Elevation {
+  Elevation.of(angle.parse(word) else fail Refusal.bad_elevation) else fail Refusal.bad_elevation
+}
+
+fn parse_name(word: Str) -> Str {
+  is_name = 1 <= word.size <= max_name_size
+    and (word[0].is_letter() or word[0].is_digit())
+    and word.bytes.all(byte => byte.is_letter() or byte.is_digit() or byte is '_' | '-')
+  if not is_name { fail Refusal.bad_name }
+  word
+}
+
+fn parse_point(word: Str) -> Point {
+  [time, azimuth, elevation] = word.split(',').list() else fail Refusal.bad_point
+  Point {
+    time: parse_time(time),
+    azimuth: parse_azimuth(azimuth),
+    elevation: parse_elevation(elevation),
+  }
 }

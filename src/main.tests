@@ -76,3 +76,53 @@ test "a shutdown doesn't wait for an idle client" with scenarios {
     expect elapsed_ms < 1000
   })
 }
+
+test "passes are listed in order of time, until they end or are canceled" with scenarios {
+  with_server(() => {
+    expect ask("pass late 300,0,10 400,20,10") == "ok"
+    expect ask("pass early 100,0,10 150,5.125,45 200,20,10") == "ok"
+    expect ask("pass between 200,0,10 300,360,90") == "ok"
+    expect ask("passes")
+      == "pass early 100 200\npass between 200 300\npass late 300 400\nok passes=3"
+    expect ask("cancel between") == "ok"
+    expect ask("advance 200") == "ok time=200"
+    expect ask("passes") == "pass late 300 400\nok passes=1"
+    expect refusal_of("cancel early") == "no_such_pass"
+  })
+}
+
+test "a pass that's refused changes nothing" with scenarios {
+  with_server(() => {
+    expect ask("reset 50") == "ok"
+    expect ask("pass a 100,0,10 200,20,10") == "ok"
+    expect refusal_of("pass") == "bad_arguments"
+    expect refusal_of("pass 300,0,10 400,0,10") == "bad_name"
+    expect refusal_of("pass - 300,0,10 400,0,10") == "bad_name"
+    expect refusal_of("pass {"b".repeat(65)} 300,0,10 400,0,10") == "bad_name"
+    expect refusal_of("pass b 300,0,10") == "too_few_points"
+    expect refusal_of("pass b 300,0,10 400,0") == "bad_point"
+    expect refusal_of("pass b 300,0,10 400.5,0,10") == "bad_time"
+    expect refusal_of("pass b 300,0,10 400,360.001,10") == "bad_azimuth"
+    expect refusal_of("pass b 300,0,10 400,0.0001,10") == "bad_azimuth"
+    expect refusal_of("pass b 300,0,10 400,0,-0.001") == "bad_elevation"
+    expect refusal_of("pass b 300,0,10 300,1,10") == "out_of_order"
+    expect refusal_of("pass b 300,0,10 86701,1,10") == "longer_than_a_day"
+    expect refusal_of("pass b 49,0,10 60,1,10") == "in_the_past"
+    expect refusal_of("pass b 1209600,0,10 1209651,1,10") == "too_far_ahead"
+    expect refusal_of("pass a 300,0,10 400,1,10") == "name_taken"
+    expect refusal_of("pass b 199,0,10 400,1,10") == "overlap"
+    expect refusal_of("pass b 50,0,10 400,1,10") == "overlap"
+    expect ask("passes") == "pass a 100 200\nok passes=1"
+  })
+}
+
+test "of the clients that book the same time at once, only one gets it" with scenarios {
+  with_server(() => {
+    replies = simulate(only: [], () => {
+      tasks.map_index(3, i => ask_as("client-{i}", "pass p{i} 100,0,10 200,20,10"))
+    })
+
+    expect replies.count(reply => reply == "ok") == 1
+    expect replies.count(reply => reply.starts_with("error overlap")) == 2
+  })
+}

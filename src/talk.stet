@@ -2,10 +2,12 @@
 import net
 import shared_state { SharedState }
 import tasks
+import server/config
 import server/listener
 import ./command { Command }
 import ./mount { Mount }
 import ./refusal { Refusal }
+import ./reply
 
 const max_line_size = 1 << 20
 
@@ -24,24 +26,30 @@ pub fn handle_connection(edit connection: listener.Connection) {
   loop {
     connection.mark_idle()  // A shutdown doesn't wait for a connection that is between requests.
     line = connection.read_line(max_line_size)
-    reply = run(command.parse(line)) catch refusal {
+    answer = run(command.parse(line)) catch refusal {
       // The client may be speaking some other protocol, so nothing more of it is run.
       if refusal is :unknown_command { return connection.send(refusal.reply()) }
       refusal.reply()
     }
 
-    connection.send(reply)
+    connection.send(answer)
   }
 }
 
 fn run(request: Command) -> Text fails Refusal {
   match request {
-    :status => shared_state.read(Station, mount => "ok time={mount.now}\n")
+    :status => shared_state.read(Station, mount => reply.status(mount))
     :advance(seconds) => shared_state.change(Station, (mount, _) => {
       mount.advance(seconds)
       "ok time={mount.now}\n"
     })
     :reset(now) => change(mount => { mount = Mount.new(now) })
+    :book(pass) => {
+      if not config.has_memory_for_growth() { fail Refusal.server_full }
+      change(mount => mount.book(pass))
+    }
+    :cancel(name) => change(mount => mount.cancel(name))
+    :passes => shared_state.read(Station, mount => reply.passes(mount))
   }
 }
 
