@@ -1,0 +1,49 @@
+// The dish's two axes, and what they can do in a second.
+import ./angle { Elevation, degree, full_turn, half_turn, zenith }
+
+// At least half a turn each way, so that every azimuth can be reached.
+pub type TwistLimit = Int where half_turn <= it <= 2 * full_turn
+
+// In thousandths of a degree per second.
+pub type Speed = Int where 1 <= it <= 90 * degree
+
+pub data Limits { twist: TwistLimit, azimuth_speed: Speed, elevation_speed: Speed }
+
+// `twist` is how far the dish has turned clockwise from north, where its cables hang straight.
+pub type Dish {
+  pub readonly limits: Limits,
+  pub readonly twist: Int = 0,
+  pub readonly elevation: Elevation = zenith,
+}
+  // The cable twist never passes its limit.
+  claim -@limits.twist <= @twist <= @limits.twist
+
+pub fn Dish.new(limits: Limits) -> Dish { Dish { limits } }
+
+pub fn Dish.azimuth(self) -> Int { @twist.floor_mod(full_turn) }
+
+// Returns the dish after a second of turning toward a position.
+pub fn Dish.turned_toward(self, twist: Int, elevation: Elevation) -> Dish {
+  proved require -@limits.twist <= twist <= @limits.twist
+  claim result.limits == @limits
+  claim (result.twist - @twist).abs() <= @limits.azimuth_speed
+  claim (result.elevation - @elevation).abs() <= @limits.elevation_speed
+
+  Dish {
+    limits: @limits,
+    twist: approach(@twist, twist, @limits.azimuth_speed),
+    elevation: approach(@elevation, elevation, @limits.elevation_speed),
+  }
+}
+
+fn approach(from: Int, to: Int, speed: Speed) -> Int {
+  if from < to { min(from + speed, to) } else { max(from - speed, to) }
+}
+
+test "each axis turns at its own speed, and stops on its target" {
+  var dish = Dish.new(Limits { twist: half_turn, azimuth_speed: 6000, elevation_speed: 3000 })
+  dish = dish.turned_toward(-10_000, 80_000)
+  expect (dish.twist, dish.azimuth(), dish.elevation) == (-6000, 354_000, 87_000)
+  dish = dish.turned_toward(-10_000, 88_000)
+  expect (dish.twist, dish.azimuth(), dish.elevation) == (-10_000, 350_000, 88_000)
+}
