@@ -14,6 +14,8 @@ pub type Degrees = Decimal(3)
 
 pub fn parse(word: Str) -> Int? { Degrees.read(word)?.units }
 
+pub fn format(angle: Int) -> Text { "{Degrees.units(angle)}" }
+
 // Returns the shorter turn from one azimuth to another. Half a turn is taken clockwise.
 pub fn shorter_turn(from: Int, to: Int) -> Int {
   claim -half_turn < result <= half_turn
@@ -23,6 +25,7 @@ pub fn shorter_turn(from: Int, to: Int) -> Int {
   if clockwise <= half_turn { clockwise } else { clockwise - full_turn }
 }
 
+expect format(-500) == "-0.500"
 expect parse("12.5") == 12_500
 expect parse("12.0001") is none
 expect shorter_turn(350 * degree, 10 * degree) == 20 * degree

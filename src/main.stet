@@ -4,18 +4,32 @@ import net
 import shared_state
 import tasks
 import server/listener
+import ./angle { Degrees }
+import ./dish { Limits }
 import ./mount { Mount }
 import ./talk { Station }
+
+type TwistDegrees = Degrees where 180 <= it <= 720
+type DegreesPerSecond = Degrees where 0.001 <= it <= 90
 
 // Plays a satellite dish's mount over TCP.
 data Options is cli.Cli {
   listen: net.Address,  // where clients connect
+  twist_limit: TwistDegrees = 270,  // how far the dish may turn each way from north, in degrees
+  azimuth_speed: DegreesPerSecond = 6,  // in degrees per second
+  elevation_speed: DegreesPerSecond = 3,  // in degrees per second
 }
 
 // The exit code is 2 for a bad option, and 1 for any other failure.
 fn main() {
   options = cli.read<Options>("dish")
-  with Station = shared_state.new(Mount.new(0)) {
+  limits = Limits {
+    twist: options.twist_limit.units,
+    azimuth_speed: options.azimuth_speed.units,
+    elevation_speed: options.elevation_speed.units,
+  }
+
+  with Station = shared_state.new(Mount.new(limits, 0)) {
     has_listened = listener.serve(
       options.listen.host,
       options.listen.port,

@@ -126,3 +126,67 @@ test "of the clients that book the same time at once, only one gets it" with sce
     expect replies.count(reply => reply.starts_with("error overlap")) == 2
   })
 }
+
+fn advance(seconds: Int) { expect ask("advance {seconds}").starts_with("ok") }
+
+test "the dish goes the long way around to begin a pass that would overwind it" with scenarios {
+  with_server(() => {
+    expect status("mode pass twist elevation") == "mode=idle pass=- elevation=90.000 twist=0.000"
+    expect ask("pass a 100,100,10 200,200,60 300,300,10") == "ok"
+    advance(10)
+    expect status("mode pass twist elevation")
+      == "mode=preparing pass=a elevation=60.000 twist=-60.000"
+    advance(90)
+    expect status("mode azimuth twist") == "mode=tracking azimuth=100.000 twist=-260.000"
+    advance(150)
+    expect status("mode twist elevation") == "mode=tracking elevation=35.000 twist=-110.000"
+    advance(100)
+    expect status("mode pass twist elevation") == "mode=idle pass=- elevation=10.000 twist=-60.000"
+  })
+}
+
+test "the dish unwinds at the limit if no way around is enough" with scenarios {
+  with_server(() => {
+    expect ask("pass a 100,0,30 250,150,30 400,300,30 550,90,30") == "ok"
+    advance(369)
+    expect status("mode twist") == "mode=tracking twist=269.000"
+    advance(1)
+    expect status("mode twist") == "mode=unwinding twist=270.000"
+    advance(51)
+    expect status("mode twist") == "mode=unwinding twist=-36.000"
+    advance(1)
+    expect status("mode twist") == "mode=tracking twist=-38.000"
+  })
+}
+
+test "the dish turns to an earlier pass, and stops when none is left" with scenarios {
+  with_server(() => {
+    expect ask("pass late 500,90,30 600,100,30") == "ok"
+    advance(20)
+    expect ask("pass early 100,10,30 200,20,30") == "ok"
+    advance(20)
+    expect status("pass twist") == "pass=early twist=10.000"
+    expect ask("cancel early") == "ok"
+    advance(1)
+    expect status("pass twist") == "pass=late twist=16.000"
+    expect ask("cancel late") == "ok"
+    advance(1)
+    expect status("mode twist") == "mode=idle twist=16.000"
+  })
+}
+
+test "options set the mount's limits, which a reset keeps" with scenarios {
+  settings = [
+    "--listen", "127.0.0.1:8090",
+    "--twist-limit", "360",
+    "--azimuth-speed", "2.5",
+    "--elevation-speed", "0.5",
+  ]
+
+  scenarios.run(main, settings: settings, () => {
+    expect ask("reset") == "ok"
+    expect ask("pass a 100,100,10 200,200,60 300,300,10") == "ok"
+    advance(10)
+    expect status("twist elevation") == "elevation=85.000 twist=25.000"
+  })
+}

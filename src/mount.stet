@@ -1,19 +1,84 @@
 // The simulated mount. It moves a second at a time, and only when it's told to.
 import ./clock { Time, horizon, last_time }
+import ./course { Course }
+import ./dish { Dish, Limits }
 import ./pass { Pass }
 import ./refusal { Refusal }
 import ./schedule { Schedule }
 
-pub type Mount { pub readonly now: Time, pub readonly schedule: Schedule = Schedule.new() }
+pub type Mode = idle | preparing | tracking | unwinding
 
-pub fn Mount.new(now: Time) -> Mount { Mount { now } }
+// `course` is for the first pass in the schedule. Every change ends with `steer`, which keeps it
+// so.
+pub type Mount {
+  pub readonly now: Time,
+  pub readonly dish: Dish,
+  pub readonly schedule: Schedule = Schedule.new(),
+  pub readonly course: Course? = none,
+}
+  claim if @course is some(course) { course.limit == @dish.limits.twist }
 
-pub fn Mount.book(edit self, pass: Frozen<Pass>) fails Refusal { @schedule.book(pass, @now) }
+pub fn Mount.new(limits: Limits, now: Time) -> Mount { Mount { now, dish: Dish.new(limits) } }
 
-pub fn Mount.cancel(edit self, name: Str) fails Refusal { @schedule.cancel(name) }
+pub fn Mount.book(edit self, pass: Frozen<Pass>) fails Refusal {
+  @schedule.book(pass, @now)
+  @steer()
+}
+
+pub fn Mount.cancel(edit self, name: Str) fails Refusal {
+  @schedule.cancel(name)
+  @steer()
+}
 
 pub fn Mount.advance(edit self, seconds: Time) fails Refusal {
   if seconds > horizon or @now + seconds > last_time { fail Refusal.too_far_ahead }
-  @now += seconds
+  for _ in 0..seconds { @tick() }
+}
+
+// Runs one second.
+pub fn Mount.tick(edit self) {
+  claim @now == old @now + 1 and @dish == (old self).next_dish()
+
+  @dish = @next_dish()
+  @now += 1
   @schedule.drop_ended(@now)
+  @steer()
+}
+
+// Returns the dish as it will be in a second.
+pub fn Mount.next_dish(self) -> Dish {
+  claim result.limits == @dish.limits
+
+  // The dish never turns faster than its motors can.
+  claim (result.twist - @dish.twist).abs() <= @dish.limits.azimuth_speed
+  claim (result.elevation - @dish.elevation).abs() <= @dish.limits.elevation_speed
+
+  course = @course else return @dish
+  @dish.turned_toward(course.twist(), course.elevation())
+}
+
+pub fn Mount.mode(self) -> Mode {
+  course = @course else return :idle
+  if @now < course.pass.start {
+    :preparing
+  } else if course.is_unwinding {
+    :unwinding
+  } else {
+    :tracking
+  }
+}
+
+fn Mount.steer(edit self) {
+  claim @now == old @now and @dish == old @dish
+
+  pass = @schedule.passes.first() else {
+    @course = none
+    return
+  }
+
+  if edit @course is some(course) and course.pass.start == pass.start {
+    course.follow(@now, @dish)
+  } else {
+    @course = Course.new(pass, @now, @dish)
+  }
 }

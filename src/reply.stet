@@ -1,7 +1,22 @@
 // The text of each reply. A reply is any number of rows, and then a line that begins with "ok".
+import ./angle
 import ./mount { Mount }
 
-pub fn status(mount: Mount) -> Text { "ok time={mount.now}\n" }
+// Stands for a value that doesn't exist at the moment.
+const absent = "-"
+
+pub fn status(mount: Mount) -> Text {
+  fields: List<Text> = [
+    "time={mount.now}",
+    "mode={mount.mode().name}",
+    "pass={mount.schedule.passes.first()?.name else absent}",
+    "azimuth={angle.format(mount.dish.azimuth())}",
+    "elevation={angle.format(mount.dish.elevation)}",
+    "twist={angle.format(mount.dish.twist)}",
+  ]
+
+  "ok {fields.join(" ")}\n"
+}
 
 pub fn passes(mount: Mount) -> Text {
   rows = mount.schedule.passes.map(pass => "pass {pass.name} {pass.start} {pass.end()}\n")

@@ -43,7 +43,7 @@ fn run(request: Command) -> Text fails Refusal {
       mount.advance(seconds)
       "ok time={mount.now}\n"
     })
-    :reset(now) => change(mount => { mount = Mount.new(now) })
+    :reset(now) => change(mount => { mount = Mount.new(mount.dish.limits, now) })
     :book(pass) => {
       if not config.has_memory_for_growth() { fail Refusal.server_full }
       change(mount => mount.book(pass))
