@@ -151,7 +151,7 @@ test "the dish unwinds at the limit if no way around is enough" with scenarios {
     advance(369)
     expect status("mode twist") == "mode=tracking twist=269.000"
     advance(1)
-    expect status("mode twist") == "mode=unwinding twist=270.000"
+    expect status("mode twist outage") == "mode=unwinding twist=270.000 outage=unwinding"
     advance(51)
     expect status("mode twist") == "mode=unwinding twist=-36.000"
     advance(1)
@@ -188,5 +188,23 @@ test "options set the mount's limits, which a reset keeps" with scenarios {
     expect ask("pass a 100,100,10 200,200,60 300,300,10") == "ok"
     advance(10)
     expect status("twist elevation") == "elevation=85.000 twist=25.000"
+  })
+}
+
+const link = "pointing_error signal transmitter outage"
+
+test "the signal fades as a satellite outruns the dish, and then the link is lost" with scenarios {
+  with_server(() => {
+    expect ask("pass a 100,0,10 110,0,43") == "ok"
+    advance(99)
+    expect status(link) == "pointing_error=- signal=- transmitter=off outage=no_pass"
+    advance(1)
+    expect status(link) == "pointing_error=0.000 signal=15.0 transmitter=on outage=-"
+    advance(2)
+    expect status(link) == "pointing_error=0.600 signal=13.9 transmitter=on outage=-"
+    advance(1)
+    expect status(link) == "pointing_error=0.900 signal=- transmitter=off outage=slewing"
+    advance(7)
+    expect status(link) == "pointing_error=- signal=- transmitter=off outage=no_pass"
   })
 }

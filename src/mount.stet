@@ -2,11 +2,14 @@
 import ./clock { Time, horizon, last_time }
 import ./course { Course }
 import ./dish { Dish, Limits }
-import ./pass { Pass }
+import ./pass { Direction, Pass }
 import ./refusal { Refusal }
 import ./schedule { Schedule }
 
 pub type Mode = idle | preparing | tracking | unwinding
+
+// A satellite's direction at each end of the coming second.
+pub data Satellite { now: Direction, next: Direction }
 
 // `course` is for the first pass in the schedule. Every change ends with `steer`, which keeps it
 // so.
@@ -55,6 +58,13 @@ pub fn Mount.next_dish(self) -> Dish {
 
   course = @course else return @dish
   @dish.turned_toward(course.twist(), course.elevation())
+}
+
+// Returns none between passes.
+pub fn Mount.satellite(self) -> Satellite? {
+  pass = try @schedule.passes.first()
+  if @now < pass.start { return none }
+  Satellite { now: pass.path[@now - pass.start], next: pass.path[@now - pass.start + 1] }
 }
 
 pub fn Mount.mode(self) -> Mode {

@@ -1,5 +1,6 @@
 // The text of each reply. A reply is any number of rows, and then a line that begins with "ok".
 import ./angle
+import ./link
 import ./mount { Mount }
 
 // Stands for a value that doesn't exist at the moment.
@@ -13,6 +14,10 @@ pub fn status(mount: Mount) -> Text {
     "azimuth={angle.format(mount.dish.azimuth())}",
     "elevation={angle.format(mount.dish.elevation)}",
     "twist={angle.format(mount.dish.twist)}",
+    "pointing_error={link.pointing_error(mount).map(error => angle.format(error)) else absent}",
+    "signal={link.signal(mount).map(decibels => decibels.to_fixed(1)) else absent}",
+    "transmitter={if link.is_transmitting(mount) { "on" } else { "off" }}",
+    "outage={link.outage(mount).map(outage => outage.name) else absent}",
   ]
 
   "ok {fields.join(" ")}\n"
