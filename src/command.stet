@@ -3,6 +3,7 @@ import ./angle { Azimuth, Elevation }
 import ./clock { Time }
 import ./pass { Pass, Point }
 import ./refusal { Refusal }
+import ./skyline { Obstacle, Skyline }
 
 const max_name_size = 64
 
@@ -13,8 +14,9 @@ pub type Command =
   | book(pass: Frozen<Pass>)
   | cancel(name: Text)
   | passes
+  | set_skyline(skyline: Frozen<Skyline>)
 
-type Verb = status | advance | reset | pass | cancel | passes
+type Verb = status | advance | reset | pass | cancel | passes | skyline
 
 pub fn parse(line: [u8]) -> Command fails Refusal {
   text = line.utf8_lossy()
@@ -30,6 +32,8 @@ pub fn parse(line: [u8]) -> Command fails Refusal {
     }
     (:cancel, [name]) => :cancel(parse_name(name))
     (:passes, []) => :passes
+    (:skyline, obstacles) =>
+      :set_skyline(Frozen.of(Skyline.new(obstacles.map(word => parse_obstacle(word)))))
     else => fail Refusal.bad_arguments
   }
 }
@@ -61,4 +65,9 @@ fn parse_point(word: Str) -> Point {
     azimuth: parse_azimuth(azimuth),
     elevation: parse_elevation(elevation),
   }
+}
+
+fn parse_obstacle(word: Str) -> Obstacle {
+  [from, to, height] = word.split(',').list() else fail Refusal.bad_obstacle
+  Obstacle { from: parse_azimuth(from), to: parse_azimuth(to), height: parse_elevation(height) }
 }

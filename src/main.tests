@@ -208,3 +208,40 @@ test "the signal fades as a satellite outruns the dish, and then the link is los
     expect status(link) == "pointing_error=- signal=- transmitter=off outage=no_pass"
   })
 }
+
+test "a new skyline takes effect at once, and a refused one doesn't" with scenarios {
+  with_server(() => {
+    expect ask("pass a 100,0,10 200,100,10") == "ok"
+    advance(150)
+    expect ask("skyline 0,360,2 40,60,10.001") == "ok"
+    expect status(link) == "pointing_error=0.000 signal=- transmitter=off outage=skyline"
+    expect refusal_of("skyline 0,360,2 40,60") == "bad_obstacle"
+    expect refusal_of("skyline 0,361,2") == "bad_azimuth"
+    expect refusal_of("skyline 0,360,91") == "bad_elevation"
+    expect status("transmitter") == "transmitter=off"
+    expect ask("skyline") == "ok"
+    expect status("transmitter") == "transmitter=on"
+  })
+}
+
+test "the transmitter is silent while the dish sweeps past a thin mast" with scenarios {
+  with_server(() => {
+    expect ask("skyline 50.4,50.6,20") == "ok"
+    expect ask("pass a 100,0,10 200,100,10") == "ok"
+    advance(149)
+    for transmitter in ["on", "off", "on"] {
+      expect status("transmitter") == "transmitter={transmitter}"
+      advance(1)
+    }
+  })
+}
+
+test "the transmitter is silent while the dish lags behind a hill" with scenarios {
+  with_server(() => {
+    expect ask("skyline 0,360,16.5") == "ok"
+    expect ask("pass a 100,0,10 110,0,43") == "ok"
+    advance(102)  // The satellite is at 16.6°, and in the beam.
+    expect status("elevation transmitter outage")
+      == "elevation=16.000 transmitter=off outage=skyline"
+  })
+}

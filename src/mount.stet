@@ -5,18 +5,20 @@ import ./dish { Dish, Limits }
 import ./pass { Direction, Pass }
 import ./refusal { Refusal }
 import ./schedule { Schedule }
+import ./skyline { Skyline }
 
 pub type Mode = idle | preparing | tracking | unwinding
 
 // A satellite's direction at each end of the coming second.
 pub data Satellite { now: Direction, next: Direction }
 
-// `course` is for the first pass in the schedule. Every change ends with `steer`, which keeps it
-// so.
+// `course` is for the first pass in the schedule. A change to either ends with `steer`, which keeps
+// it so.
 pub type Mount {
   pub readonly now: Time,
   pub readonly dish: Dish,
   pub readonly schedule: Schedule = Schedule.new(),
+  pub readonly skyline: Frozen<Skyline> = Frozen.of(Skyline.flat()),
   pub readonly course: Course? = none,
 }
   claim if @course is some(course) { course.limit == @dish.limits.twist }
@@ -32,6 +34,8 @@ pub fn Mount.cancel(edit self, name: Str) fails Refusal {
   @schedule.cancel(name)
   @steer()
 }
+
+pub fn Mount.set_skyline(edit self, skyline: Frozen<Skyline>) { @skyline = skyline }
 
 pub fn Mount.advance(edit self, seconds: Time) fails Refusal {
   if seconds > horizon or @now + seconds > last_time { fail Refusal.too_far_ahead }

@@ -50,6 +50,7 @@ fn run(request: Command) -> Text fails Refusal {
     }
     :cancel(name) => change(mount => mount.cancel(name))
     :passes => shared_state.read(Station, mount => reply.passes(mount))
+    :set_skyline(skyline) => change(mount => mount.set_skyline(skyline))
   }
 }
 

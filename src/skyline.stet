@@ -1,0 +1,62 @@
+// The sheds and hills around the dish.
+import ./angle { Azimuth, Elevation, full_turn }
+import ./refusal { Refusal }
+
+const max_obstacles = 1000
+
+// Hides whatever is lower than `height`, clockwise from `from` to `to`. Both edges are included.
+pub data Obstacle { from: Azimuth, to: Azimuth, height: Elevation }
+
+// Obstacles may overlap, and be in any order.
+pub type Skyline { pub readonly obstacles: List<Obstacle> }
+
+pub fn Skyline.flat() -> Skyline { Skyline { obstacles: [] } }
+
+pub fn Skyline.new(obstacles: [Obstacle]) -> Skyline fails Refusal {
+  if obstacles.size > max_obstacles { fail Refusal.too_many_obstacles }
+  Skyline { obstacles: copy obstacles }
+}
+
+spec fn spans(obstacle: Obstacle, azimuth: Int) -> Bool {
+  if obstacle.from <= obstacle.to {
+    obstacle.from <= azimuth <= obstacle.to or (azimuth == 0 and obstacle.to == full_turn)
+  } else {
+    azimuth >= obstacle.from or azimuth <= obstacle.to
+  }
+}
+
+// What it means to point below the skyline.
+pub spec fn is_below(skyline: Skyline, bearing: Int, elevation: Int) -> Bool {
+  any obstacle in skyline.obstacles {
+    elevation < obstacle.height and spans(obstacle, bearing.floor_mod(full_turn))
+  }
+}
+
+// The patch of sky that something crosses in a second: these bearings, from `lowest` upward.
+pub data Sweep { left: Int, right: Int, lowest: Elevation }
+
+pub fn Sweep.between(from: (Int, Elevation), to: (Int, Elevation)) -> Sweep {
+  Sweep { left: min(from.0, to.0), right: max(from.0, to.0), lowest: min(from.1, to.1) }
+}
+
+// Looks at the whole sweep, since a thin mast can lie between two directions that are both clear.
+pub fn Skyline.blocks(self, sweep: Sweep) -> Bool {
+  claim if not result {
+    every bearing in sweep.left..=sweep.right { not is_below(self, bearing, sweep.lowest) }
+  }
+
+  @obstacles.any(obstacle => obstacle.blocks(sweep))
+}
+
+fn Obstacle.blocks(self, sweep: Sweep) -> Bool {
+  claim if not result and sweep.lowest < @height {
+    every bearing in sweep.left..=sweep.right { not spans(self, bearing.floor_mod(full_turn)) }
+  }
+
+  if sweep.lowest >= @height { return false }
+  width = if @from <= @to { @to - @from } else { @to - @from + full_turn }
+  past_edge = (sweep.left - @from).floor_mod(full_turn)
+
+  // The sweep either begins inside the obstacle, or runs on until it meets the first edge.
+  past_edge <= width or past_edge + sweep.right - sweep.left >= full_turn
+}
