@@ -4,6 +4,7 @@ import ./clock { Time }
 import ./pass { Pass, Point }
 import ./refusal { Refusal }
 import ./skyline { Obstacle, Skyline }
+import ./wind { WindSpeed }
 
 const max_name_size = 64
 
@@ -15,8 +16,9 @@ pub type Command =
   | cancel(name: Text)
   | passes
   | set_skyline(skyline: Frozen<Skyline>)
+  | set_wind(speed: WindSpeed)
 
-type Verb = status | advance | reset | pass | cancel | passes | skyline
+type Verb = status | advance | reset | pass | cancel | passes | skyline | wind
 
 pub fn parse(line: [u8]) -> Command fails Refusal {
   text = line.utf8_lossy()
@@ -34,12 +36,17 @@ pub fn parse(line: [u8]) -> Command fails Refusal {
     (:passes, []) => :passes
     (:skyline, obstacles) =>
       :set_skyline(Frozen.of(Skyline.new(obstacles.map(word => parse_obstacle(word)))))
+    (:wind, [speed]) => :set_wind(parse_wind_speed(speed))
     else => fail Refusal.bad_arguments
   }
 }
 
 fn parse_time(word: Str) -> Time {
   Time.of(word.to_int() else fail Refusal.bad_time) else fail Refusal.bad_time
+}
+
+fn parse_wind_speed(word: Str) -> WindSpeed {
+  WindSpeed.of(word.to_int() else fail Refusal.bad_wind) else fail Refusal.bad_wind
 }
 
 fn parse_azimuth(word: Str) -> Azimuth {

@@ -4,11 +4,13 @@ import ./mount { Mount }
 import ./skyline { Sweep, is_below }
 
 // Why there is no link.
-pub type Outage = no_pass | skyline | unwinding | slewing
+pub type Outage = no_pass | wind | skyline | unwinding | slewing
 
 // If several reasons apply, it gives one that a faster dish wouldn't cure.
 pub fn outage(mount: Mount) -> Outage? {
   satellite = mount.satellite() else return :no_pass
+  if mount.must_stow() { return :wind }
+
   satellite_sweep = Sweep.between(
     (satellite.now.bearing, satellite.now.elevation),
     (satellite.next.bearing, satellite.next.elevation),
@@ -37,6 +39,9 @@ pub fn is_transmitting(mount: Mount) -> Bool {
       }
     }
   }
+
+  // It's silent in high wind.
+  claim if mount.wind.speed >= 70 { not result }
 
   outage(mount) is none
 }

@@ -245,3 +245,37 @@ test "the transmitter is silent while the dish lags behind a hill" with scenario
       == "elevation=16.000 transmitter=off outage=skyline"
   })
 }
+
+test "high wind stows the dish, which takes up the pass again once it's calm" with scenarios {
+  with_server(() => {
+    expect ask("pass a 100,0,30 1100,100,30") == "ok"
+    advance(200)
+    expect refusal_of("wind {each("-1", "501", "70.5")}") == "bad_wind"
+    expect ask_as("weather", "wind 70") == "ok"
+    expect status("mode transmitter outage wind")
+      == "mode=stowing transmitter=off outage=wind wind=70"
+    advance(20)
+    expect status("mode elevation twist pointing_error")
+      == "mode=stowed elevation=90.000 twist=10.000 pointing_error=60.000"
+    expect ask_as("weather", "wind 20") == "ok"
+    advance(299)
+    expect status("mode outage") == "mode=stowed outage=wind"
+    advance(1)
+    expect status("mode outage") == "mode=tracking outage=slewing"
+    advance(20)
+    expect status("twist transmitter") == "twist=44.000 transmitter=on"
+  })
+}
+
+test "after a stow, what's left of a pass is followed without unwinding if it can be"
+    with scenarios {
+  with_server(() => {
+    expect ask("pass a 100,0,30 400,150,30 700,300,30 1000,90,30") == "ok"
+    advance(150)
+    expect status("twist") == "twist=25.000"
+    expect ask("wind 90") == "ok"
+    expect ask("wind 0") == "ok"
+    advance(450)
+    expect status("twist transmitter") == "twist=-110.000 transmitter=on"
+  })
+}

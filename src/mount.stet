@@ -1,4 +1,5 @@
 // The simulated mount. It moves a second at a time, and only when it's told to.
+import ./angle { zenith }
 import ./clock { Time, horizon, last_time }
 import ./course { Course }
 import ./dish { Dish, Limits }
@@ -6,19 +7,21 @@ import ./pass { Direction, Pass }
 import ./refusal { Refusal }
 import ./schedule { Schedule }
 import ./skyline { Skyline }
+import ./wind { Wind, WindSpeed }
 
-pub type Mode = idle | preparing | tracking | unwinding
+pub type Mode = idle | preparing | tracking | unwinding | stowing | stowed
 
 // A satellite's direction at each end of the coming second.
 pub data Satellite { now: Direction, next: Direction }
 
-// `course` is for the first pass in the schedule. A change to either ends with `steer`, which keeps
-// it so.
+// `course` is for the first pass in the schedule, and is dropped while the dish is stowed, so that
+// the rest of that pass is planned afresh. `steer` keeps it so after each change.
 pub type Mount {
   pub readonly now: Time,
   pub readonly dish: Dish,
   pub readonly schedule: Schedule = Schedule.new(),
   pub readonly skyline: Frozen<Skyline> = Frozen.of(Skyline.flat()),
+  pub readonly wind: Wind = Wind.calm(),
   pub readonly course: Course? = none,
 }
   claim if @course is some(course) { course.limit == @dish.limits.twist }
@@ -36,6 +39,11 @@ pub fn Mount.cancel(edit self, name: Str) fails Refusal {
 }
 
 pub fn Mount.set_skyline(edit self, skyline: Frozen<Skyline>) { @skyline = skyline }
+
+pub fn Mount.set_wind(edit self, speed: WindSpeed) {
+  @wind.set_speed(speed, @now)
+  @steer()
+}
 
 pub fn Mount.advance(edit self, seconds: Time) fails Refusal {
   if seconds > horizon or @now + seconds > last_time { fail Refusal.too_far_ahead }
@@ -60,6 +68,13 @@ pub fn Mount.next_dish(self) -> Dish {
   claim (result.twist - @dish.twist).abs() <= @dish.limits.azimuth_speed
   claim (result.elevation - @dish.elevation).abs() <= @dish.limits.elevation_speed
 
+  // In high wind the dish heads straight up, as fast as it can.
+  claim if @wind.speed >= 70 {
+    result.twist == @dish.twist
+      and result.elevation == min(@dish.elevation + @dish.limits.elevation_speed, zenith)
+  }
+
+  if @must_stow() { return @dish.turned_toward(@dish.twist, zenith) }
   course = @course else return @dish
   @dish.turned_toward(course.twist(), course.elevation())
 }
@@ -71,7 +86,13 @@ pub fn Mount.satellite(self) -> Satellite? {
   Satellite { now: pass.path[@now - pass.start], next: pass.path[@now - pass.start + 1] }
 }
 
+pub fn Mount.must_stow(self) -> Bool { @wind.requires_stow(@now) }
+
 pub fn Mount.mode(self) -> Mode {
+  if @must_stow() {
+    return if @dish.elevation == zenith { :stowed } else { :stowing }
+  }
+
   course = @course else return :idle
   if @now < course.pass.start {
     :preparing
@@ -85,11 +106,12 @@ pub fn Mount.mode(self) -> Mode {
 fn Mount.steer(edit self) {
   claim @now == old @now and @dish == old @dish
 
-  pass = @schedule.passes.first() else {
+  if @must_stow() or @schedule.passes.is_empty() {
     @course = none
     return
   }
 
+  pass = @schedule.passes[0]
   if edit @course is some(course) and course.pass.start == pass.start {
     course.follow(@now, @dish)
   } else {

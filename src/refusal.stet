@@ -20,6 +20,7 @@ pub table Refusal    | message: Str {
   no_such_pass       | "no pass with that name is booked"
   bad_obstacle       | "an obstacle is FROM,TO,HEIGHT"
   too_many_obstacles | "a skyline can have at most 1000 obstacles"
+  bad_wind           | "a wind speed is a whole number of km/h, from 0 to 500"
 }
 
 pub fn Refusal.reply(self) -> Text { "error {@name} {@message}\n" }

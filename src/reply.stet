@@ -18,6 +18,7 @@ pub fn status(mount: Mount) -> Text {
     "signal={link.signal(mount).map(decibels => decibels.to_fixed(1)) else absent}",
     "transmitter={if link.is_transmitting(mount) { "on" } else { "off" }}",
     "outage={link.outage(mount).map(outage => outage.name) else absent}",
+    "wind={mount.wind.speed}",
   ]
 
   "ok {fields.join(" ")}\n"

@@ -51,6 +51,7 @@ fn run(request: Command) -> Text fails Refusal {
     :cancel(name) => change(mount => mount.cancel(name))
     :passes => shared_state.read(Station, mount => reply.passes(mount))
     :set_skyline(skyline) => change(mount => mount.set_skyline(skyline))
+    :set_wind(speed) => change(mount => mount.set_wind(speed))
   }
 }
 
