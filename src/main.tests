@@ -279,3 +279,55 @@ test "after a stow, what's left of a pass is followed without unwinding if it ca
     expect status("twist transmitter") == "twist=-110.000 transmitter=on"
   })
 }
+
+test "a plan gives the way around, each unwind and each gap" with scenarios {
+  with_server(() => {
+    expect ask("skyline 20,30,35") == "ok"
+    expect ask("pass a 100,0,30 250,150,30 400,300,30 550,90,30") == "ok"
+    expect ask("pass b 560,100,30 660,200,30 760,300,30") == "ok"
+    expect ask("plan a") == """
+      begin 100 0.000
+      unwind 371 -89.000
+      gap 119 131 skyline
+      gap 370 422 unwinding
+      gap 479 491 skyline
+      ok unwinds=1 gaps=3 lost=76 covered=374
+      """
+
+    // The dish is at 90° when a ends. It gives up the start of b so that it needn't unwind.
+    expect ask("plan b") == """
+      begin 560 -260.000
+      gap 560 602 slewing
+      ok unwinds=0 gaps=1 lost=42 covered=158
+      """
+
+    expect status("time twist") == "time=0 twist=0.000"
+    advance(580)
+    expect ask("plan b").ends_with("gap 580 602 slewing\nok unwinds=0 gaps=1 lost=22 covered=158")
+    expect refusal_of("plan a") == "no_such_pass"
+  })
+}
+
+test "gaps include the time between passes, and take the wind to stay as it is" with scenarios {
+  with_server(() => {
+    expect ask("pass a 100,0,87 500,40,87") == "ok"
+    expect ask("gaps 50 600") == "gap 50 100 no_pass\ngap 500 600 no_pass\nok gaps=2 lost=150"
+    expect ask("gaps 100 500") == "ok gaps=0 lost=0"
+    expect ask("wind 80") == "ok"
+    expect ask("plan a") == "gap 100 500 wind\nok unwinds=0 gaps=1 lost=400 covered=0"
+    expect ask("wind 10") == "ok"
+
+    // A second after it comes out, the dish is 14° off in azimuth, which is 0.74° across the sky.
+    expect ask("gaps 100 500") == "gap 100 300 wind\ngap 300 301 slewing\nok gaps=2 lost=201"
+  })
+}
+
+test "gaps are predicted for at most a day, within the next two weeks" with scenarios {
+  with_server(() => {
+    expect ask("reset 10") == "ok"
+    expect refusal_of("gaps 9 20") == "in_the_past"
+    expect refusal_of("gaps 20 20") == "out_of_order"
+    expect refusal_of("gaps 10 86411") == "longer_than_a_day"
+    expect refusal_of("gaps 1209600 1209611") == "too_far_ahead"
+  })
+}

@@ -1,5 +1,7 @@
 // The text of each reply. A reply is any number of rows, and then a line that begins with "ok".
 import ./angle
+import ./forecast { Plan }
+import ./gaps { Gaps }
 import ./link
 import ./mount { Mount }
 
@@ -28,3 +30,20 @@ pub fn passes(mount: Mount) -> Text {
   rows = mount.schedule.passes.map(pass => "pass {pass.name} {pass.start} {pass.end()}\n")
   "{rows.join("")}ok passes={rows.size}\n"
 }
+
+pub fn gaps(gaps: Gaps) -> Text { "{gap_rows(gaps)}ok {gap_totals(gaps)}\n" }
+
+pub fn plan(plan: Plan) -> Text {
+  legs = plan.legs.map(leg => "{leg.kind.name} {leg.time} {angle.format(leg.twist)}\n").join("")
+  unwinds = plan.legs.count(leg => leg.kind is :unwind)
+  covered = plan.seconds - plan.gaps.seconds()
+  "{legs}{gap_rows(plan.gaps)}ok unwinds={unwinds} {gap_totals(plan.gaps)} covered={covered}\n"
+}
+
+fn gap_rows(gaps: Gaps) -> Text {
+  var rows = ""
+  for gap in gaps.list { rows.add("gap {gap.from} {gap.until} {gap.outage.name}\n") }
+  rows
+}
+
+fn gap_totals(gaps: Gaps) -> Text { "gaps={gaps.list.size} lost={gaps.seconds()}" }

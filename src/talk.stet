@@ -1,15 +1,20 @@
 // Handles one connection: it reads each request, runs it on the mount, and sends the reply.
+import cores
 import net
 import shared_state { SharedState }
 import tasks
 import server/config
 import server/listener
 import ./command { Command }
+import ./forecast
 import ./mount { Mount }
 import ./refusal { Refusal }
 import ./reply
 
 const max_line_size = 1 << 20
+
+// Enough to build the longest reply, which has a gap for each second of a day.
+const report_memory = 24 << 20
 
 // All connections share one mount. A change runs on a draft, so a refused one leaves no trace.
 pub shared port Station = SharedState<Mount>
@@ -26,7 +31,7 @@ pub fn handle_connection(edit connection: listener.Connection) {
   loop {
     connection.mark_idle()  // A shutdown doesn't wait for a connection that is between requests.
     line = connection.read_line(max_line_size)
-    answer = run(command.parse(line)) catch refusal {
+    answer = run(edit connection, command.parse(line)) catch Refusal(refusal) {
       // The client may be speaking some other protocol, so nothing more of it is run.
       if refusal is :unknown_command { return connection.send(refusal.reply()) }
       refusal.reply()
@@ -36,7 +41,7 @@ pub fn handle_connection(edit connection: listener.Connection) {
   }
 }
 
-fn run(request: Command) -> Text fails Refusal {
+fn run(edit connection: listener.Connection, request: Command) -> Text {
   match request {
     :status => shared_state.read(Station, mount => reply.status(mount))
     :advance(seconds) => shared_state.change(Station, (mount, _) => {
@@ -49,9 +54,12 @@ fn run(request: Command) -> Text fails Refusal {
       change(mount => mount.book(pass))
     }
     :cancel(name) => change(mount => mount.cancel(name))
-    :passes => shared_state.read(Station, mount => reply.passes(mount))
+    :passes => report(edit connection, mount => reply.passes(mount))
     :set_skyline(skyline) => change(mount => mount.set_skyline(skyline))
     :set_wind(speed) => change(mount => mount.set_wind(speed))
+    :gaps(from, until) =>
+      report(edit connection, mount => reply.gaps(forecast.gaps_between(mount, from, until)))
+    :plan(name) => report(edit connection, mount => reply.plan(forecast.plan(mount, name)))
   }
 }
 
@@ -59,6 +67,16 @@ fn run(request: Command) -> Text fails Refusal {
 fn change(apply: pure fn(edit Mount) fails Refusal) -> Text fails Refusal {
   shared_state.change(Station, (mount, _) => apply(edit mount))
   "ok\n"
+}
+
+// Builds a long reply from a copy of the mount, so that other clients needn't wait for it.
+fn report(
+  edit connection: listener.Connection,
+  describe: pure fn(Mount) -> Text fails Refusal,
+) -> Text {
+  connection.reserve_memory(report_memory)
+  snapshot = shared_state.read(Station, mount => mount)
+  cores.compute(() => describe(snapshot)) else fail listener.EndReason.aborted
 }
 
 // The listener calls this whenever a connection ends, unless handle_connection returned normally.
