@@ -1,8 +1,71 @@
-// Runs the built server, for what a simulation can't show: real sockets, speed and memory.
+// Runs the built server with many clients, and with the largest requests that it allows.
 import exec
 import net
 import settings
-import unix
+
+const day = 86_400
+const two_weeks = 14 * day
+
+// Reads a reply, and returns its last line.
+fn receive(client: net.Conn) -> Text {
+  var text = ""
+  loop {
+    text.add((client.next() else panic("the server closed the connection")).utf8_lossy())
+    lines = text.strip_suffix("\n") else continue
+    last = lines.cut_last('\n').1 else lines
+    if last.starts_with("ok") or last.starts_with("error") { return last }
+  }
+}
+
+fn ask(client: net.Conn, request: Str, expected: Str = "ok") {
+  client.add("{request}\n".bytes)
+  reply = receive(client)
+  if not reply.starts_with(expected) { panic("{request.first_bytes(40)} got {reply}") }
+}
+
+fn try_many_clients(port: net.Port) {
+  var clients = List<net.Conn>(), replies = Set<Text>()
+  for _ in 0..100 { clients.push(net.connect("127.0.0.1", port)) }
+  for client in clients { client.add("advance 1\n".bytes) }
+  for client in clients { replies.add(receive(client)) }
+  if replies != Set.of(List.filled_by(100, i => "ok time={i + 1}")) { panic("wrong times") }
+}
+
+fn try_most_passes(client: net.Conn) {
+  ask(client, "reset")
+  for i in 0..10_000 {
+    ask(client, "pass p{i} {i * 120},0,20 {i * 120 + 120},10,30")
+  }
+
+  ask(client, "pass extra 1200000,0,20 1200001,0,20", "error schedule_full")
+  ask(client, "passes", "ok passes=10000")
+  ask(client, "plan p9999", "ok unwinds=0 gaps=1 lost=3 covered=117")
+  ask(client, "advance {two_weeks}", "ok time={two_weeks}")
+  ask(client, "passes", "ok passes=0")
+}
+
+// Each pass lasts a day and circles 240 times, in a request of nearly 1 MiB.
+fn try_longest_passes(client: net.Conn) {
+  ask(client, "reset")
+  for i in 0..14 {
+    points = List.filled_by(day / 2 + 1, step => "{i * day + 2 * step},{2 * step % 360}.000,10.000")
+    ask(client, "pass p{i} {points.join(" ")}")
+  }
+
+  ask(client, "skyline {List.filled(1000, "100,110,20").join(" ")}")
+  ask(client, "plan p13", "ok unwinds=240 ")
+  ask(client, "gaps {two_weeks - day} {two_weeks}", "ok gaps=")
+  ask(client, "advance {two_weeks}", "ok time={two_weeks}")
+}
+
+// The satellite steps behind a mast and out again, which makes a gap every three seconds.
+fn try_many_gaps(client: net.Conn) {
+  ask(client, "reset")
+  ask(client, "skyline 1,1,90")
+  points = List.filled_by(day + 1, time => "{time},{if time % 3 == 1 { 1 } else { 0 }},89")
+  ask(client, "pass a {points.join(" ")}")
+  ask(client, "gaps 0 {day}", "ok gaps=28800 lost=57600")
+}
 
 fn main() {
   program = Env.get("PROGRAM") else panic("PROGRAM isn't set")
@@ -12,15 +75,13 @@ fn main() {
     else panic("the server didn't start")
   if Exec.stream(server, :output)?.next() is none { panic("the server didn't start") }
 
-  var clients = List<net.Conn>(), replies = Set<Text>()
-  for _ in 0..100 { clients.push(net.connect("127.0.0.1", port)) }
-  for client in clients { client.add("advance 1\n".bytes) }
-  for client in clients { replies.add((client.next() else []).utf8_lossy()) }
-  if replies != Set.of(List.filled_by(100, i => "ok time={i + 1}\n")) { panic("wrong times") }
+  try_many_clients(port)
+  client = net.connect("127.0.0.1", port)
+  try_most_passes(client)
+  try_longest_passes(client)
+  try_many_gaps(client)
+  ask(client, "status{" ".repeat((1 << 20) - 6)}")
+  ask(client, "status{" ".repeat((1 << 20) - 5)}", "error line_too_long")
 
-  // On Windows, :term is a kill.
-  stopped = exec.stop(server, :term, 10s)
-  if stopped is not :exited(0) and Process.system() is not :windows {
-    panic("the server didn't stop cleanly")
-  }
+  if exec.stop(server, :term, 10s) is not :exited(0) { panic("the server didn't stop cleanly") }
 }
