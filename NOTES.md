@@ -22,3 +22,22 @@ SPEC.md is a short brief, so these were decided here. Each is the owner's to ove
 5. The dish never turns faster than its motors can.
 6. In high wind the dish heads for its stow position, and doesn't transmit.
 7. The predicted gaps are the ones that happen, unless a caller changes something first.
+
+## Other rules
+- Two points that are exactly half a turn apart are joined clockwise.
+- An angle with more than three decimals is refused, and not rounded.
+- A pass may begin at the mount's present time, or just as another ends. Its name is free again once
+  it has ended.
+- The dish heads for the next pass as soon as it's free, and stays where it is if there's none.
+- If several ways around need no unwinding, the dish takes the nearest. If none will do, it takes
+  the one that lasts longest, and unwinds only on reaching the limit. That gives the fewest unwinds,
+  though not always the fewest lost seconds.
+- After a stow, the rest of the pass is planned afresh. A plan has no `begin` if the dish will be
+  stowed until the pass ends.
+- A prediction takes the wind to stay as it is.
+- A second has a link only if the pointing error is at most 1° at both of its ends.
+- An obstacle includes both of its edges, and a direction exactly at its height is clear. A second
+  is blocked if any azimuth crossed in it is hidden at the lowest elevation reached in it.
+- If a second has several reasons for a gap, the first of these is given: no pass, wind, a hidden
+  satellite, unwinding, slewing, a hidden aim. A new gap begins when the reason changes.
+- A connection that's silent for an hour is closed.
