@@ -34,6 +34,7 @@ SPEC.md is a short brief, so these were decided here. Each is the owner's to ove
   though not always the fewest lost seconds.
 - After a stow, the rest of the pass is planned afresh. A plan has no `begin` if the dish will be
   stowed until the pass ends.
+- When a pass is taken up at or after its start, its `begin` is the next whole second.
 - A prediction takes the wind to stay as it is.
 - A second has a link only if the pointing error is at most 1° at both of its ends.
 - An obstacle includes both of its edges, and a direction exactly at its height is clear. A second

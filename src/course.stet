@@ -34,6 +34,9 @@ pub type Course {
 fn aim_at(pass: Pass, now: Time) -> Size { max(now + 1 - pass.start, 0) }
 
 pub fn Course.new(pass: Frozen<Pass>, now: Time, dish: Dish) -> Course {
+  // The way around is chosen for all of the pass that's still to come.
+  claim result.first == max(now + 1 - pass.start, 0) and result.pass.path == pass.path
+
   aim = aim_at(pass, now)
   chosen = winding.choose(pass.path, aim, dish.limits.twist, dish.twist)
   leg = Leg { kind: :begin, time: pass.start + aim, twist: twist_for(pass.path[aim], chosen) }
@@ -46,6 +49,8 @@ pub fn Course.elevation(self) -> Elevation { @pass.path[@aim].elevation }
 
 // Moves the aim along with the clock. The winding is kept for as long as the limit allows.
 pub fn Course.follow(edit self, now: Time, dish: Dish) {
+  claim @first == old @first and @limit == old @limit and @pass.path == old @pass.path
+
   // No change of winding goes unreported.
   claim @winding == old @winding or (@leg.kind is :unwind and @is_unwinding)
 

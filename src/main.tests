@@ -331,3 +331,12 @@ test "gaps are predicted for at most a day, within the next two weeks" with scen
     expect refusal_of("gaps 1209600 1209611") == "too_far_ahead"
   })
 }
+
+test "an upload that's cut off books nothing" with scenarios {
+  with_server(() => {
+    expect write_bytes("dropped", "pass a 100,0,10 200,20,1", 1s).bytes() == ""
+    scenarios.close("dropped")
+    scenarios.wait(1s)
+    expect ask("passes") == "ok passes=0"
+  })
+}
