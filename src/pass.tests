@@ -12,6 +12,20 @@ test "a path keeps counting past north" {
   expect pass.path.map(it => it.elevation / degree) == [0, 15, 30, 20]
 }
 
+test "a path crosses north either way, whether a point there says 0 or 360" {
+  north = each(0, full_turn)
+  pass = Pass.new("a", [
+    Point { time: 0, azimuth: 10 * degree, elevation: 0 },
+    Point { time: 2, azimuth: north, elevation: 0 },
+    Point { time: 3, azimuth: 350 * degree, elevation: 0 },
+    Point { time: 4, azimuth: north, elevation: 0 },
+    Point { time: 5, azimuth: full_turn - north, elevation: 0 },
+    Point { time: 7, azimuth: 180 * degree, elevation: 0 },
+  ])
+
+  expect pass.path.map(it => it.bearing / degree) == [10, 5, 0, -10, 0, 0, 90, 180]
+}
+
 type Pause = Int where 1 <= it <= 20
 
 test "a path goes through every point" (steps: List<(Pause, Azimuth, Elevation)>) {
