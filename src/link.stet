@@ -40,8 +40,8 @@ pub fn is_transmitting(mount: Mount) -> Bool {
     }
   }
 
-  // It's silent in high wind.
-  claim if mount.wind.speed >= 70 { not result }
+  // It's silent in high wind, and through the wait that follows.
+  claim if mount.wind.speed >= 70 or mount.wind.requires_stow(mount.now) { not result }
 
   outage(mount) is none
 }

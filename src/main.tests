@@ -267,6 +267,25 @@ test "high wind stows the dish, which takes up the pass again once it's calm" wi
   })
 }
 
+test "the transmitter stays silent after a gust, though the dish is still on the satellite"
+    with scenarios {
+  with_server(() => {
+    // The satellite climbs as fast as the dish stows, so the beam would hold all the way up.
+    expect ask("pass a 100,0,30 120,0,90 500,0,90") == "ok"
+    advance(100)
+    expect status("transmitter") == "transmitter=on"
+    expect ask("wind 70") == "ok"
+    expect ask("wind {each(0, 49)}") == "ok"
+    expect status("mode pointing_error signal transmitter outage")
+      == "mode=stowing pointing_error=0.000 signal=- transmitter=off outage=wind"
+    expect ask("gaps 100 500") == "gap 100 400 wind\nok gaps=1 lost=300"
+    advance(299)
+    expect status("mode transmitter") == "mode=stowed transmitter=off"
+    advance(1)
+    expect status("mode transmitter") == "mode=tracking transmitter=on"
+  })
+}
+
 test "after a stow, what's left of a pass is followed without unwinding if it can be"
     with scenarios {
   with_server(() => {

@@ -7,7 +7,7 @@ import ./pass { Direction, Pass }
 import ./refusal { Refusal }
 import ./schedule { Schedule }
 import ./skyline { Skyline }
-import ./wind { Wind, WindSpeed }
+import ./wind { Wind, WindSpeed, is_stow_due, is_waiting }
 
 pub type Mode = idle | preparing | tracking | unwinding | stowing | stowed
 
@@ -25,8 +25,19 @@ pub type Mount {
   pub readonly course: Course? = none,
 }
   claim if @course is some(course) { course.limit == @dish.limits.twist }
+  claim if is_waiting(@wind, @now) { @wind.speed < 50 }
+  // Nothing but the wind or the clock begins or ends a stow.
+  claim every method except [set_wind] { @wind == old @wind }
+  // The dish moves only as the clock does, so it can't get around its speeds or its limit.
+  claim every method except [tick, advance] { @now == old @now and @dish == old @dish }
+  claim every method { @dish.limits == old @dish.limits }
 
-pub fn Mount.new(limits: Limits, now: Time) -> Mount { Mount { now, dish: Dish.new(limits) } }
+pub fn Mount.new(limits: Limits, now: Time) -> Mount {
+  claim result.now == now and result.dish.limits == limits
+  claim every time: Time { not result.wind.requires_stow(time) }
+
+  Mount { now, dish: Dish.new(limits) }
+}
 
 pub fn Mount.book(edit self, pass: Frozen<Pass>) fails Refusal {
   @schedule.book(pass, @now)
@@ -41,6 +52,15 @@ pub fn Mount.cancel(edit self, name: Str) fails Refusal {
 pub fn Mount.set_skyline(edit self, skyline: Frozen<Skyline>) { @skyline = skyline }
 
 pub fn Mount.set_wind(edit self, speed: WindSpeed) {
+  claim @wind.speed == speed
+
+  // At 70 km/h the dish stows, until the wind has been below 50 for 300 seconds.
+  claim every time: Time {
+    if time >= @now {
+      @wind.requires_stow(time) == is_stow_due(old @wind, speed, @now, time)
+    }
+  }
+
   @wind.set_speed(speed, @now)
   @steer()
 }
@@ -68,8 +88,8 @@ pub fn Mount.next_dish(self) -> Dish {
   claim (result.twist - @dish.twist).abs() <= @dish.limits.azimuth_speed
   claim (result.elevation - @dish.elevation).abs() <= @dish.limits.elevation_speed
 
-  // In high wind the dish heads straight up, as fast as it can.
-  claim if @wind.speed >= 70 {
+  // In high wind, and through the wait that follows, the dish heads straight up as fast as it can.
+  claim if @wind.speed >= 70 or @wind.requires_stow(@now) {
     result.twist == @dish.twist
       and result.elevation == min(@dish.elevation + @dish.limits.elevation_speed, zenith)
   }

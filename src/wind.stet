@@ -13,8 +13,24 @@ type Alarm = raised | clear_from(Int)
 
 pub type Wind { pub readonly speed: WindSpeed = 0, alarm: Alarm = :clear_from(0) }
   claim if @speed >= stow_speed { @alarm is :raised }
+  claim if @speed < calm_speed { @alarm is not :raised }
 
 pub fn Wind.calm() -> Wind { Wind {} }
+
+// Whether a stow is in force at `now`, and the time at which it ends has been set.
+pub spec fn is_waiting(wind: Wind, now: Int) -> Bool {
+  wind.alarm is :clear_from(end) and now < end
+}
+
+// Whether the dish has to be stowed at `time`, if the wind changed to `speed` at `now`.
+pub spec fn is_stow_due(before: Wind, speed: Int, now: Time, time: Time) -> Bool {
+  if speed >= 70 { return true }
+  if not before.requires_stow(now) { return false }
+  if speed >= 50 { return true }
+
+  // The wait begins when the wind falls below 50, and a further lull doesn't move its end.
+  if before.speed >= 50 { time < now + 300 } else { before.requires_stow(time) }
+}
 
 pub fn Wind.requires_stow(self, now: Time) -> Bool {
   match @alarm {
