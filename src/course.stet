@@ -3,7 +3,7 @@ import ./angle { Elevation, full_turn }
 import ./clock { Time }
 import ./dish { Dish, TwistLimit }
 import ./pass { Pass }
-import ./winding { fits, twist_for }
+import ./winding { fits, is_best, twist_for }
 
 // The start of a stretch that's followed on one winding, and the twist that the satellite has then.
 pub data Leg { kind: LegKind, time: Int, twist: Int }
@@ -36,6 +36,7 @@ fn aim_at(pass: Pass, now: Time) -> Size { max(now + 1 - pass.start, 0) }
 pub fn Course.new(pass: Frozen<Pass>, now: Time, dish: Dish) -> Course {
   // The way around is chosen for all of the pass that's still to come.
   claim result.first == max(now + 1 - pass.start, 0) and result.pass.path == pass.path
+  claim is_best(pass.path, result.aim, result.winding, dish.limits.twist, dish.twist)
 
   aim = aim_at(pass, now)
   chosen = winding.choose(pass.path, aim, dish.limits.twist, dish.twist)
@@ -53,6 +54,9 @@ pub fn Course.follow(edit self, now: Time, dish: Dish) {
 
   // No change of winding goes unreported.
   claim @winding == old @winding or (@leg.kind is :unwind and @is_unwinding)
+
+  // An unwind goes the way that lasts longest, and of those the nearest.
+  claim @winding == old @winding or is_best(@pass.path, @aim, @winding, @limit, dish.twist)
 
   aim = aim_at(@pass, now)
   if aim <= @aim { return }

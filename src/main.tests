@@ -159,6 +159,34 @@ test "the dish unwinds at the limit if no way around is enough" with scenarios {
   })
 }
 
+test "if both ways around will do, the dish takes the one nearer to where it is" with scenarios {
+  with_server(() => {
+    // The way that's nearer to north is the wrong one each time.
+    (earlier, later, begin) = each(
+      ("100,100,30 200,160,30", "300,190,30 400,200,30", "190.000"),
+      ("100,260,30 200,200,30", "300,170,30 400,160,30", "-190.000"),
+    )
+    expect ask("pass earlier {earlier}") == "ok"
+    expect ask("pass later {later}") == "ok"
+    expect ask("plan later") == "begin 300 {begin}\nok unwinds=0 gaps=0 lost=0 covered=100"
+    advance(300)
+    expect status("pass twist") == "pass=later twist={begin}"
+  })
+}
+
+test "a dish that may turn far unwinds by one turn, if that will do" with scenarios {
+  scenarios.run(main, settings: ["--listen", "127.0.0.1:8090", "--twist-limit", "540"], () => {
+    // The satellite turns 1200° at 1° a second, from the limit on one side to 120° past the other.
+    sign = each(1, -1)
+    points = List.filled_by(11, i => "{100 + 120 * i},{(180 + sign * 120 * i).floor_mod(360)},30")
+    expect ask("pass a {points.join(" ")}") == "ok"
+    expect ask("plan a")
+      .starts_with("begin 100 {sign * -540}.000\nunwind 1181 {sign * 181}.000\ngap")
+    advance(1300)
+    expect status("twist") == "twist={sign * 300}.000"
+  })
+}
+
 test "the dish turns to an earlier pass, and stops when none is left" with scenarios {
   with_server(() => {
     expect ask("pass late 500,90,30 600,100,30") == "ok"

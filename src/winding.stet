@@ -15,6 +15,44 @@ pub spec fn fits(path: [Direction], from: Int, winding: Int, limit: Int) -> Bool
   every i in max(from, 0)..path.size { -limit <= path[i].bearing + winding * full_turn <= limit }
 }
 
+// The first position from `from` on at which the winding passes the limit, or else the path's size.
+spec fn first_beyond(path: [Direction], from: Int, winding: Int, limit: Int) -> Int {
+  claim if 0 <= from <= path.size {
+    from <= result <= path.size
+      and (every i in from..result { (path[i].bearing + winding * full_turn).abs() <= limit })
+      and (result == path.size or (path[result].bearing + winding * full_turn).abs() > limit)
+  }
+
+  decreases path.size - from
+
+  if from < 0 or from >= path.size { return path.size }
+  if (path[from].bearing + winding * full_turn).abs() > limit { return from }
+  first_beyond(path, from + 1, winding, limit)
+}
+
+// Whether no other winding lasts longer, or lasts as long and begins nearer to `twist`.
+pub spec fn is_best(path: [Direction], from: Int, winding: Int, limit: Int, twist: Int) -> Bool {
+  0 <= from < path.size
+    and every other: Int { is_no_worse(path, from, winding, other, limit, twist) }
+}
+
+spec fn is_no_worse(
+  path: [Direction],
+  from: Int,
+  winding: Int,
+  other: Int,
+  limit: Int,
+  twist: Int,
+) -> Bool {
+  if not (0 <= from < path.size) { return false }
+  (end, other_end) =
+    (first_beyond(path, from, winding, limit), first_beyond(path, from, other, limit))
+  offset = path[from].bearing - twist
+  end > other_end
+    or (end == other_end
+      and (offset + winding * full_turn).abs() <= (offset + other * full_turn).abs())
+}
+
 // Returns the winding that can follow the path furthest from `path[from]`, which leaves the fewest
 // unwinds. Of those that tie, it's the one nearest to the dish's present twist.
 pub fn choose(path: [Direction], from: Size, limit: TwistLimit, twist: Int) -> Int {
@@ -24,15 +62,15 @@ pub fn choose(path: [Direction], from: Size, limit: TwistLimit, twist: Int) -> I
     if fits(path, from, other, limit) { fits(path, from, result, limit) }
   }
 
+  claim is_best(path, from, result, limit, twist)
+
   lowest = (-limit - path[from].bearing).ceil_div(full_turn)
   highest = (limit - path[from].bearing).floor_div(full_turn)
   var best = lowest, best_reach = reach(path, from, lowest, limit)
   for winding in lowest + 1..highest + 1 {
     invariant lowest <= best <= highest and best_reach <= path.size
-    invariant (best_reach == path.size) == fits(path, from, best, limit)
-    invariant every other in lowest..winding {
-      if fits(path, from, other, limit) { best_reach == path.size }
-    }
+    invariant best_reach == first_beyond(path, from, best, limit)
+    invariant every other in lowest..winding { is_no_worse(path, from, best, other, limit, twist) }
 
     this_reach = reach(path, from, winding, limit)
     is_nearer =
@@ -50,6 +88,7 @@ pub fn choose(path: [Direction], from: Size, limit: TwistLimit, twist: Int) -> I
 fn reach(path: [Direction], from: Size, winding: Int, limit: TwistLimit) -> Int {
   claim (result == path.size) == fits(path, from, winding, limit)
   claim result <= path.size
+  claim result == first_beyond(path, from, winding, limit)
 
   for i in from..path.size {
     if twist_for(path[i], winding).abs() > limit { return i }
