@@ -9,6 +9,17 @@ import ./winding { fits, is_best, twist_for }
 pub data Leg { kind: LegKind, time: Int, twist: Int }
 pub type LegKind = begin | unwind
 
+// The twist that faces `pass.path[at]`, for a dish that has kept to the leg.
+pub spec fn twist_on(leg: Leg, pass: Pass, at: Int) -> Int {
+  from = leg.time - pass.start
+  leg.twist + (pass.path.get(at)?.bearing else 0) - (pass.path.get(from)?.bearing else 0)
+}
+
+// Whether some way around can follow `pass.path[from..]` without unwinding.
+pub spec fn can_follow(pass: Pass, from: Int, limit: Int) -> Bool {
+  any winding: Int { fits(pass.path, from, winding, limit) }
+}
+
 // `first` and `aim` are positions in the pass's path: the first that the dish was sent to, and the
 // one that it's heading for now.
 pub type Course {
@@ -29,6 +40,37 @@ pub type Course {
       fits(@pass.path, @first, @winding, @limit) and @leg.kind is :begin and not @is_unwinding
     }
   }
+  // The leg that's reported is the one that's followed.
+  claim @first <= @leg.time - @pass.start <= @aim
+    and @leg.twist == @pass.path[@leg.time - @pass.start].bearing + @winding * full_turn
+  claim (@leg.kind is :begin) == (@leg.time == @pass.start + @first)
+
+// Whether the course is for this pass, and has kept up with the clock.
+pub spec fn is_current(course: Course, pass: Pass, now: Int) -> Bool {
+  course.pass.value == pass and course.aim == max(now + 1 - pass.start, 0)
+}
+
+// Whether the course has just begun, the best way around for where the dish is.
+pub spec fn begins_well(course: Course, dish: Dish) -> Bool {
+  course.first == course.aim
+    and not course.is_unwinding
+    and is_best(course.pass.path, course.aim, course.winding, course.limit, dish.twist)
+}
+
+// Whether the course keeps to its leg, or else was forced to unwind, and goes the best way around.
+pub spec fn continues(course: Course, before: Course, dish: Dish) -> Bool {
+  course.pass == before.pass
+    and course.first == before.first
+    and course.limit == before.limit
+    and if twist_on(before.leg, course.pass, course.aim).abs() <= course.limit {
+      course.leg == before.leg
+    } else {
+      course.leg.kind is :unwind
+        and course.leg.time == course.pass.start + course.aim
+        and course.is_unwinding
+        and is_best(course.pass.path, course.aim, course.winding, course.limit, dish.twist)
+    }
+}
 
 // The dish heads for where the satellite will be in a second, or else where it will first appear.
 fn aim_at(pass: Pass, now: Time) -> Size { max(now + 1 - pass.start, 0) }
@@ -36,7 +78,8 @@ fn aim_at(pass: Pass, now: Time) -> Size { max(now + 1 - pass.start, 0) }
 pub fn Course.new(pass: Frozen<Pass>, now: Time, dish: Dish) -> Course {
   // The way around is chosen for all of the pass that's still to come.
   claim result.first == max(now + 1 - pass.start, 0) and result.pass.path == pass.path
-  claim is_best(pass.path, result.aim, result.winding, dish.limits.twist, dish.twist)
+  claim is_current(result, pass, now) and result.limit == dish.limits.twist
+  claim begins_well(result, dish)
 
   aim = aim_at(pass, now)
   chosen = winding.choose(pass.path, aim, dish.limits.twist, dish.twist)
@@ -55,8 +98,8 @@ pub fn Course.follow(edit self, now: Time, dish: Dish) {
   // No change of winding goes unreported.
   claim @winding == old @winding or (@leg.kind is :unwind and @is_unwinding)
 
-  // An unwind goes the way that lasts longest, and of those the nearest.
-  claim @winding == old @winding or is_best(@pass.path, @aim, @winding, @limit, dish.twist)
+  claim continues(self, old self, dish)
+  claim @aim == max(old @aim, now + 1 - @pass.start)
 
   aim = aim_at(@pass, now)
   if aim <= @aim { return }

@@ -1,7 +1,7 @@
 // The simulated mount. It moves a second at a time, and only when it's told to.
 import ./angle { zenith }
 import ./clock { Time, horizon, last_time }
-import ./course { Course }
+import ./course { Course, begins_well, can_follow, continues, is_current, twist_on }
 import ./dish { Dish, Limits }
 import ./pass { Direction, Pass }
 import ./refusal { Refusal }
@@ -25,12 +25,26 @@ pub type Mount {
   pub readonly course: Course? = none,
 }
   claim if @course is some(course) { course.limit == @dish.limits.twist }
+  claim every pass in @schedule.passes { pass.end() > @now }
+  claim (@course is none) == (@wind.requires_stow(@now) or @schedule.passes.is_empty())
+  claim if @course is some(course) { is_current(course, @schedule.passes[0], @now) }
+  // A pass keeps its one course until it's interrupted. `advance` is made of ticks.
+  claim every method except [advance] { is_steered(@course, old @course, @dish) }
   claim if is_waiting(@wind, @now) { @wind.speed < 50 }
   // Nothing but the wind or the clock begins or ends a stow.
   claim every method except [set_wind] { @wind == old @wind }
   // The dish moves only as the clock does, so it can't get around its speeds or its limit.
   claim every method except [tick, advance] { @now == old @now and @dish == old @dish }
   claim every method { @dish.limits == old @dish.limits }
+
+spec fn is_steered(course: Course?, before: Course?, dish: Dish) -> Bool {
+  now = course else return true
+  if before is some(was) and was.pass.start == now.pass.start {
+    continues(now, was, dish)
+  } else {
+    begins_well(now, dish)
+  }
+}
 
 pub fn Mount.new(limits: Limits, now: Time) -> Mount {
   claim result.now == now and result.dish.limits == limits
@@ -41,12 +55,12 @@ pub fn Mount.new(limits: Limits, now: Time) -> Mount {
 
 pub fn Mount.book(edit self, pass: Frozen<Pass>) fails Refusal {
   @schedule.book(pass, @now)
-  @steer()
+  steer(edit @course, @schedule, @wind, @now, @dish)
 }
 
 pub fn Mount.cancel(edit self, name: Str) fails Refusal {
   @schedule.cancel(name)
-  @steer()
+  steer(edit @course, @schedule, @wind, @now, @dish)
 }
 
 pub fn Mount.set_skyline(edit self, skyline: Frozen<Skyline>) { @skyline = skyline }
@@ -62,7 +76,7 @@ pub fn Mount.set_wind(edit self, speed: WindSpeed) {
   }
 
   @wind.set_speed(speed, @now)
-  @steer()
+  steer(edit @course, @schedule, @wind, @now, @dish)
 }
 
 pub fn Mount.advance(edit self, seconds: Time) fails Refusal {
@@ -77,7 +91,7 @@ pub fn Mount.tick(edit self) {
   @dish = @next_dish()
   @now += 1
   @schedule.drop_ended(@now)
-  @steer()
+  steer(edit @course, @schedule, @wind, @now, @dish)
 }
 
 // Returns the dish as it will be in a second.
@@ -92,6 +106,18 @@ pub fn Mount.next_dish(self) -> Dish {
   claim if @wind.speed >= 70 or @wind.requires_stow(@now) {
     result.twist == @dish.twist
       and result.elevation == min(@dish.elevation + @dish.limits.elevation_speed, zenith)
+  }
+
+  // Otherwise it heads for the satellite as fast as it can, on the leg that's reported.
+  claim if @course is some(course) {
+    at = max(@now + 1 - course.pass.start, 0)
+    (turn, climb) = (@dish.limits.azimuth_speed, @dish.limits.elevation_speed)
+    result.twist
+        == max(@dish.twist - turn, min(twist_on(course.leg, course.pass, at), @dish.twist + turn))
+      and result.elevation == max(
+        @dish.elevation - climb,
+        min(course.pass.path[at].elevation, @dish.elevation + climb),
+      )
   }
 
   if @must_stow() { return @dish.turned_toward(@dish.twist, zenith) }
@@ -109,6 +135,11 @@ pub fn Mount.satellite(self) -> Satellite? {
 pub fn Mount.must_stow(self) -> Bool { @wind.requires_stow(@now) }
 
 pub fn Mount.mode(self) -> Mode {
+  // A pass that can be followed without unwinding is followed that way.
+  claim if @schedule.passes.first() is some(pass) and can_follow(pass, 0, @dish.limits.twist) {
+    result is not :unwinding
+  }
+
   if @must_stow() {
     return if @dish.elevation == zenith { :stowed } else { :stowing }
   }
@@ -123,18 +154,17 @@ pub fn Mount.mode(self) -> Mode {
   }
 }
 
-fn Mount.steer(edit self) {
-  claim @now == old @now and @dish == old @dish
-
-  if @must_stow() or @schedule.passes.is_empty() {
-    @course = none
+// This takes fields and not a Mount, since it's what makes the mount's claims true again.
+fn steer(edit course: Course?, schedule: Schedule, wind: Wind, now: Time, dish: Dish) {
+  if wind.requires_stow(now) or schedule.passes.is_empty() {
+    course = none
     return
   }
 
-  pass = @schedule.passes[0]
-  if edit @course is some(course) and course.pass.start == pass.start {
-    course.follow(@now, @dish)
+  pass = schedule.passes[0]
+  if edit course is some(kept) and kept.pass.start == pass.start {
+    kept.follow(now, dish)
   } else {
-    @course = Course.new(pass, @now, @dish)
+    course = Course.new(pass, now, dish)
   }
 }
