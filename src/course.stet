@@ -40,6 +40,10 @@ pub type Course {
       fits(@pass.path, @first, @winding, @limit) and @leg.kind is :begin and not @is_unwinding
     }
   }
+  // Nor does it unwind again, if the rest of the pass can be followed from where the leg began.
+  claim if can_follow(@pass, @leg.time - @pass.start, @limit) {
+    fits(@pass.path, @leg.time - @pass.start, @winding, @limit)
+  }
   // The leg that's reported is the one that's followed.
   claim @first <= @leg.time - @pass.start <= @aim
     and @leg.twist == @pass.path[@leg.time - @pass.start].bearing + @winding * full_turn

@@ -1,9 +1,10 @@
 // Predicts what the mount will do if nothing is changed, by running a copy of it ahead.
 import ./clock { Time, day, horizon }
-import ./course { Leg }
+import ./course { Leg, can_follow, twist_on }
 import ./gaps { Gaps }
 import ./link
 import ./mount { Mount }
+import ./pass { Pass }
 import ./refusal { Refusal }
 
 pub fn gaps_between(mount: Mount, from: Time, until: Time) -> Gaps fails Refusal {
@@ -24,12 +25,63 @@ pub fn gaps_between(mount: Mount, from: Time, until: Time) -> Gaps fails Refusal
 // `seconds` is how much of the pass is still to come.
 pub data Plan { legs: List<Leg>, gaps: Gaps, seconds: Int }
 
+// Whether there's just one leg, and it keeps within the limit until the pass ends.
+spec fn is_one_leg(legs: [Leg], pass: Pass, limit: Int) -> Bool {
+  legs.size == 1 and every at in legs[0].time - pass.start..pass.path.size {
+    twist_on(legs[0], pass, at).abs() <= limit
+  }
+}
+
+spec fn avoids_unwinding(legs: [Leg], pass: Pass, limit: Int) -> Bool {
+  first = legs.first() else return true
+  if can_follow(pass, 0, limit) {
+    return first.kind is :begin and is_one_leg(legs, pass, limit)
+  }
+
+  // What's left of a pass may need no unwinding, even if the whole of it does.
+  if can_follow(pass, first.time - pass.start, limit) {
+    is_one_leg(legs, pass, limit)
+  } else {
+    true
+  }
+}
+
 pub fn plan(mount: Mount, name: Str) -> Plan fails Refusal {
+  claim succeeds == mount.schedule.passes.any(pass => pass.name == name)
+
+  // A pass that can be followed without unwinding is planned that way.
+  claim every pass in mount.schedule.passes {
+    if succeeds and pass.name == name {
+      avoids_unwinding(result.legs, pass, mount.dish.limits.twist)
+    }
+  }
+
+  // There's always a way around, unless the dish is stowed until the pass ends.
+  claim every pass in mount.schedule.passes {
+    if succeeds and pass.name == name {
+      result.legs.is_empty() == mount.wind.requires_stow(pass.end() - 1)
+    }
+  }
+
   pass = mount.schedule.passes.first_where(pass => pass.name == name) else fail Refusal.no_such_pass
   from = max(pass.start, mount.now)
 
   var ahead = copy mount, gaps = Gaps.starting_at(from), legs = List<Leg>()
   while ahead.now < pass.end() {
+    invariant mount.now <= ahead.now <= pass.end()
+    invariant ahead.wind == mount.wind and ahead.dish.limits == mount.dish.limits
+    invariant ahead.now == pass.end() or ahead.schedule.passes.has(pass)
+    invariant avoids_unwinding(legs, pass, mount.dish.limits.twist)
+    invariant if ahead.now == pass.end() {
+      legs.is_empty() == mount.wind.requires_stow(pass.end() - 1)
+    }
+
+    invariant if ahead.now < pass.end() and legs.first() is some(first) {
+      ahead.course is some(course)
+        and course.pass == pass
+        and (course.leg == first or not can_follow(pass, first.time - pass.start, course.limit))
+    }
+
     if ahead.course is some(course)
         and course.pass.start == pass.start
         and legs.last() != course.leg {

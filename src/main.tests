@@ -355,6 +355,22 @@ test "a plan gives the way around, each unwind and each gap" with scenarios {
   })
 }
 
+test "the plan of a pass that's under way starts with the leg that the dish is on" with scenarios {
+  with_server(() => {
+    expect ask("pass a 100,0,30 250,150,30 400,300,30 550,90,30") == "ok"
+    advance(200)
+    expect ask("plan a") == """
+      begin 100 0.000
+      unwind 371 -89.000
+      gap 370 422 unwinding
+      ok unwinds=1 gaps=1 lost=52 covered=298
+      """
+
+    advance(300)
+    expect ask("plan a") == "unwind 371 -89.000\nok unwinds=1 gaps=0 lost=0 covered=50"
+  })
+}
+
 test "gaps include the time between passes, and take the wind to stay as it is" with scenarios {
   with_server(() => {
     expect ask("pass a 100,0,87 500,40,87") == "ok"

@@ -88,6 +88,9 @@ pub fn Mount.advance(edit self, seconds: Time) fails Refusal {
 pub fn Mount.tick(edit self) {
   claim @now == old @now + 1 and @dish == (old self).next_dish()
 
+  // No pass is dropped before it ends.
+  claim every pass in old @schedule.passes { pass.end() <= @now or @schedule.passes.has(pass) }
+
   @dish = @next_dish()
   @now += 1
   @schedule.drop_ended(@now)

@@ -68,7 +68,6 @@ pub fn choose(path: [Direction], from: Size, limit: TwistLimit, twist: Int) -> I
   highest = (limit - path[from].bearing).floor_div(full_turn)
   var best = lowest, best_reach = reach(path, from, lowest, limit)
   for winding in lowest + 1..highest + 1 {
-    invariant lowest <= best <= highest and best_reach <= path.size
     invariant best_reach == first_beyond(path, from, best, limit)
     invariant every other in lowest..winding { is_no_worse(path, from, best, other, limit, twist) }
 
