@@ -1,13 +1,48 @@
 // Decides whether the link is up, and so the transmitter on, for the second that's about to run.
+import ./angle { degree }
 import ./beam
+import ./dish { Dish }
 import ./mount { Mount }
-import ./skyline { Sweep, is_below }
+import ./pass { Direction }
+import ./skyline { Skyline, Sweep, is_below }
 
 // Why there is no link.
 pub type Outage = no_pass | wind | skyline | unwinding | slewing
 
+// Whether any bearing that's crossed in a second is hidden at the lowest elevation reached in it.
+spec fn is_hidden(skyline: Skyline, from: Direction, to: Direction) -> Bool {
+  any bearing in min(from.bearing, to.bearing)..=max(from.bearing, to.bearing) {
+    is_below(skyline, bearing, min(from.elevation, to.elevation))
+  }
+}
+
+spec fn aim_of(dish: Dish) -> Direction {
+  Direction { bearing: dish.twist, elevation: dish.elevation }
+}
+
+// The first reason that applies in a second in which the satellite goes from `now` to `next`.
+spec fn first_reason(mount: Mount, next_dish: Dish, now: Direction, next: Direction) -> Outage? {
+  if mount.wind.requires_stow(mount.now) { return :wind }
+  if is_hidden(mount.skyline, now, next) { return :skyline }
+  if beam.pointing_error(mount.dish, now) > degree
+      or beam.pointing_error(next_dish, next) > degree {
+    return if mount.course is some(course) and course.is_unwinding { :unwinding } else { :slewing }
+  }
+
+  if is_hidden(mount.skyline, aim_of(mount.dish), aim_of(next_dish)) { :skyline } else { none }
+}
+
 // If several reasons apply, it gives one that a faster dish wouldn't cure.
 pub fn outage(mount: Mount) -> Outage? {
+  claim (result == :no_pass)
+    == every pass in mount.schedule.passes { not (pass.start <= mount.now < pass.end()) }
+  claim every pass in mount.schedule.passes {
+    at = mount.now - pass.start
+    if 0 <= at < pass.path.size - 1 {
+      result == first_reason(mount, mount.next_dish(), pass.path[at], pass.path[at + 1])
+    }
+  }
+
   satellite = mount.satellite() else return :no_pass
   if mount.must_stow() { return :wind }
 
@@ -42,6 +77,9 @@ pub fn is_transmitting(mount: Mount) -> Bool {
 
   // It's silent in high wind, and through the wait that follows.
   claim if mount.wind.speed >= 70 or mount.wind.requires_stow(mount.now) { not result }
+
+  // It's on whenever there's no reason for a gap.
+  claim result == (outage(mount) is none)
 
   outage(mount) is none
 }

@@ -274,6 +274,44 @@ test "the transmitter is silent while the dish lags behind a hill" with scenario
   })
 }
 
+test "a second with several reasons for a gap is given the first of them" with scenarios {
+  with_server(() => {
+    // The dish is late, and the satellite is behind a mast at the end of one second and the start
+    // of the next.
+    expect ask("skyline 105,105,20") == "ok"
+    expect ask("pass late 0,100,10 10,110,10") == "ok"
+    expect ask("gaps 0 10")
+      == "gap 0 4 slewing\ngap 4 6 skyline\ngap 6 10 slewing\nok gaps=3 lost=10"
+
+    // The dish sweeps through a tower that the satellite never meets.
+    expect ask("skyline 10,50,89") == "ok"
+    expect ask("gaps 0 10") == "gap 0 10 slewing\nok gaps=1 lost=10"
+
+    expect ask("skyline 0,360,90") == "ok"
+    expect ask("wind 70") == "ok"
+    expect ask("gaps 0 20") == "gap 0 10 wind\ngap 10 20 no_pass\nok gaps=2 lost=20"
+  })
+}
+
+test "a satellite that sets or rises in a second is hidden for all of it" with scenarios {
+  with_server(() => {
+    expect ask("skyline 0,360,7.5") == "ok"
+    expect ask("pass late 0,0,10 5,0,5 10,0,10") == "ok"
+    expect ask("gaps 0 10")
+      == "gap 0 2 slewing\ngap 2 8 skyline\ngap 8 10 slewing\nok gaps=3 lost=10"
+  })
+}
+
+test "a hidden satellite comes before unwinding, and that before a hidden aim" with scenarios {
+  with_server(() => {
+    // The dish swings back through both sheds, and the satellite passes behind the second.
+    expect ask("skyline 200,210,35 280,290,35") == "ok"
+    expect ask("pass a 100,0,30 250,150,30 400,300,30 550,90,30") == "ok"
+    expect ask("gaps 360 430")
+      == "gap 370 379 unwinding\ngap 379 391 skyline\ngap 391 422 unwinding\nok gaps=3 lost=52"
+  })
+}
+
 test "high wind stows the dish, which takes up the pass again once it's calm" with scenarios {
   with_server(() => {
     expect ask("pass a 100,0,30 1100,100,30") == "ok"

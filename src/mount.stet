@@ -33,6 +33,7 @@ pub type Mount {
   claim if is_waiting(@wind, @now) { @wind.speed < 50 }
   // Nothing but the wind or the clock begins or ends a stow.
   claim every method except [set_wind] { @wind == old @wind }
+  claim every method except [set_skyline] { @skyline == old @skyline }
   // The dish moves only as the clock does, so it can't get around its speeds or its limit.
   claim every method except [tick, advance] { @now == old @now and @dish == old @dish }
   claim every method { @dish.limits == old @dish.limits }
@@ -63,7 +64,11 @@ pub fn Mount.cancel(edit self, name: Str) fails Refusal {
   steer(edit @course, @schedule, @wind, @now, @dish)
 }
 
-pub fn Mount.set_skyline(edit self, skyline: Frozen<Skyline>) { @skyline = skyline }
+pub fn Mount.set_skyline(edit self, skyline: Frozen<Skyline>) {
+  claim @skyline == skyline
+
+  @skyline = skyline
+}
 
 pub fn Mount.set_wind(edit self, speed: WindSpeed) {
   claim @wind.speed == speed

@@ -13,6 +13,9 @@ pub type Skyline { pub readonly obstacles: List<Obstacle> }
 pub fn Skyline.flat() -> Skyline { Skyline { obstacles: [] } }
 
 pub fn Skyline.new(obstacles: [Obstacle]) -> Skyline fails Refusal {
+  claim succeeds == (obstacles.size <= 1000)
+  claim if succeeds { result.obstacles == obstacles }
+
   if obstacles.size > max_obstacles { fail Refusal.too_many_obstacles }
   Skyline { obstacles: copy obstacles }
 }
@@ -45,6 +48,10 @@ pub fn Skyline.blocks(self, sweep: Sweep) -> Bool {
     every bearing in sweep.left..=sweep.right { not is_below(self, bearing, sweep.lowest) }
   }
 
+  claim if result and sweep.left <= sweep.right {
+    any bearing in sweep.left..=sweep.right { is_below(self, bearing, sweep.lowest) }
+  }
+
   @obstacles.any(obstacle => obstacle.blocks(sweep))
 }
 
@@ -53,10 +60,17 @@ fn Obstacle.blocks(self, sweep: Sweep) -> Bool {
     every bearing in sweep.left..=sweep.right { not spans(self, bearing.floor_mod(full_turn)) }
   }
 
+  claim if result and sweep.left <= sweep.right {
+    sweep.lowest < @height
+      and any bearing in sweep.left..=sweep.right { spans(self, bearing.floor_mod(full_turn)) }
+  }
+
   if sweep.lowest >= @height { return false }
   width = if @from <= @to { @to - @from } else { @to - @from + full_turn }
   past_edge = (sweep.left - @from).floor_mod(full_turn)
 
   // The sweep either begins inside the obstacle, or runs on until it meets the first edge.
+  prove if past_edge <= width { spans(self, sweep.left.floor_mod(full_turn)) }
+  prove spans(self, (sweep.left + full_turn - past_edge).floor_mod(full_turn))
   past_edge <= width or past_edge + sweep.right - sweep.left >= full_turn
 }
