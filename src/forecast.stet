@@ -1,13 +1,27 @@
 // Predicts what the mount will do if nothing is changed, by running a copy of it ahead.
 import ./clock { Time, day, horizon }
 import ./course { Leg, can_follow, twist_on }
-import ./gaps { Gaps }
+import ./gaps { Gaps, reports }
 import ./link
-import ./mount { Mount }
+import ./mount { Mount, after }
 import ./pass { Pass }
 import ./refusal { Refusal }
 
+// Whether the gaps are just those seconds of the span in which the mount, if it's left alone, will
+// have no link, and give the reason that it will have then.
+spec fn predicts(gaps: Gaps, mount: Mount, from: Int, until: Int) -> Bool {
+  gaps.until == until
+    and (every gap in gaps.list { from <= gap.from })
+    and every second in from..until {
+      after(mount, second - mount.now) is some(then) and reports(gaps, second, link.outage(then))
+    }
+}
+
 pub fn gaps_between(mount: Mount, from: Time, until: Time) -> Gaps fails Refusal {
+  claim succeeds
+    == (mount.now <= from < until <= mount.now + 14 * 86_400 and until - from <= 86_400)
+  claim if succeeds { predicts(result, mount, from, until) }
+
   if until <= from { fail Refusal.out_of_order }
   if from < mount.now { fail Refusal.in_the_past }
   if until > mount.now + horizon { fail Refusal.too_far_ahead }
@@ -15,6 +29,9 @@ pub fn gaps_between(mount: Mount, from: Time, until: Time) -> Gaps fails Refusal
 
   var ahead = copy mount, gaps = Gaps.starting_at(from)
   while ahead.now < until {
+    invariant mount.now <= ahead.now <= until and after(mount, ahead.now - mount.now) == ahead
+    invariant predicts(gaps, mount, from, max(from, ahead.now))
+
     if ahead.now >= from { gaps.record(link.outage(ahead)) }
     ahead.tick()
   }
@@ -63,12 +80,21 @@ pub fn plan(mount: Mount, name: Str) -> Plan fails Refusal {
     }
   }
 
+  // Its gaps cover all of the pass that's still to come.
+  claim every pass in mount.schedule.passes {
+    from = max(pass.start, mount.now)
+    if succeeds and pass.name == name {
+      predicts(result.gaps, mount, from, pass.end()) and result.seconds == pass.end() - from
+    }
+  }
+
   pass = mount.schedule.passes.first_where(pass => pass.name == name) else fail Refusal.no_such_pass
   from = max(pass.start, mount.now)
 
   var ahead = copy mount, gaps = Gaps.starting_at(from), legs = List<Leg>()
   while ahead.now < pass.end() {
-    invariant mount.now <= ahead.now <= pass.end()
+    invariant mount.now <= ahead.now <= pass.end() and after(mount, ahead.now - mount.now) == ahead
+    invariant predicts(gaps, mount, from, max(from, ahead.now))
     invariant ahead.wind == mount.wind and ahead.dish.limits == mount.dish.limits
     invariant ahead.now == pass.end() or ahead.schedule.passes.has(pass)
     invariant avoids_unwinding(legs, pass, mount.dish.limits.twist)

@@ -84,9 +84,32 @@ pub fn Mount.set_wind(edit self, speed: WindSpeed) {
   steer(edit @course, @schedule, @wind, @now, @dish)
 }
 
+// Only claims call this, as they can't call `tick`. To a proof, it's none if `tick` doesn't return.
+fn ticked(mount: Mount) -> Mount? {
+  var next = copy mount
+  next.tick()
+  next
+}
+
+// The mount after it has been left alone for that long.
+pub spec fn after(mount: Mount, seconds: Int) -> Mount? {
+  if seconds <= 0 { mount } else { ticked(try after(mount, seconds - 1)) }
+}
+
 pub fn Mount.advance(edit self, seconds: Time) fails Refusal {
+  claim succeeds == (seconds <= 14 * 86_400 and old @now + seconds <= last_time)
+  claim if succeeds {
+    after(old self, seconds) == self and @now == old @now + seconds
+  } else {
+    self == old self
+  }
+
   if seconds > horizon or @now + seconds > last_time { fail Refusal.too_far_ahead }
-  for _ in 0..seconds { @tick() }
+  for second in 0..seconds {
+    invariant after(old self, second) == self and @now == old @now + second
+
+    @tick()
+  }
 }
 
 // Runs one second.
