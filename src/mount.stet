@@ -5,7 +5,7 @@ import ./course { Course, begins_well, can_follow, continues, is_current, twist_
 import ./dish { Dish, Limits }
 import ./pass { Direction, Pass }
 import ./refusal { Refusal }
-import ./schedule { Schedule }
+import ./schedule { Schedule, can_book }
 import ./skyline { Skyline }
 import ./wind { Wind, WindSpeed, is_stow_due, is_waiting }
 
@@ -34,6 +34,7 @@ pub type Mount {
   // Nothing but the wind or the clock begins or ends a stow.
   claim every method except [set_wind] { @wind == old @wind }
   claim every method except [set_skyline] { @skyline == old @skyline }
+  claim every method except [book, cancel, tick, advance] { @schedule == old @schedule }
   // The dish moves only as the clock does, so it can't get around its speeds or its limit.
   claim every method except [tick, advance] { @now == old @now and @dish == old @dish }
   claim every method { @dish.limits == old @dish.limits }
@@ -55,11 +56,19 @@ pub fn Mount.new(limits: Limits, now: Time) -> Mount {
 }
 
 pub fn Mount.book(edit self, pass: Frozen<Pass>) fails Refusal {
+  claim succeeds == can_book(old @schedule, pass, @now)
+  claim if succeeds { @schedule.passes.has(pass) } else { self == old self }
+  claim every other in old @schedule.passes { @schedule.passes.has(other) }
+
   @schedule.book(pass, @now)
   steer(edit @course, @schedule, @wind, @now, @dish)
 }
 
 pub fn Mount.cancel(edit self, name: Str) fails Refusal {
+  claim succeeds == (old @schedule.passes).any(pass => pass.name == name)
+  claim @schedule.passes == (old @schedule.passes).filter(pass => pass.name != name)
+  claim if fails { self == old self }
+
   @schedule.cancel(name)
   steer(edit @course, @schedule, @wind, @now, @dish)
 }
