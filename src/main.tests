@@ -1,6 +1,9 @@
 // These tests run the real main on a simulated network.
+import random
 import tasks
 import server/scenarios { checkpoint, send_sigterm, write_bytes }
+import ./callers
+import ./model { degrees }
 
 fn with_server(scenario: fn()) {
   scenarios.run(main, settings: ["--listen", "127.0.0.1:8090"], scenario)
@@ -440,4 +443,39 @@ test "an upload that's cut off books nothing" with scenarios {
     scenarios.wait(1s)
     expect ask("passes") == "ok passes=0"
   })
+}
+
+// Compares each reply with the model's, and the status after it.
+fn compare_with_model(seed: u64) {
+  var rng = random.new(seed)
+  var mount = callers.some_mount(edit rng)
+  settings: List<Text> = [
+    "--listen",
+    "127.0.0.1:8090",
+    "--twist-limit",
+    degrees(mount.limit),
+    "--azimuth-speed",
+    degrees(mount.azimuth_speed),
+    "--elevation-speed",
+    degrees(mount.elevation_speed),
+  ]
+
+  scenarios.run(main, settings: settings, () => {
+    for _ in 0..callers.run_size {
+      exchange = callers.some_exchange(edit rng, edit mount)
+      reply = ask(exchange.request)
+      brief = if reply.words().list() is ["error", code, ..] { "error {code}" } else { reply }
+      expect (exchange.request, brief) == (exchange.request, exchange.reply)
+      expect (exchange.request, ask("status")) == (exchange.request, mount.status())
+    }
+  })
+}
+
+test "every reply agrees with a plain model of the mount" (seed: u64) with scenarios {
+  compare_with_model(seed)
+}
+
+test "every reply agrees with the model in runs that are known to reach the rare cases"
+    with scenarios {
+  compare_with_model(u64(each(0..callers.known_seeds)))
 }

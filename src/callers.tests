@@ -1,0 +1,115 @@
+// Makes up callers' requests, and asks the plain model what the reply to each should be.
+//
+// Angles are multiples of half a degree, so that they often touch a limit, an obstacle's edge or
+// the edge of the beam.
+import random { Rng }
+import ./model { Flight, Model, Shed, Spot, degrees }
+
+pub const run_size = 60
+
+// The test at the end of this file checks what the seeds below this one reach.
+pub const known_seeds = 40
+
+// For a refusal, `reply` ends with its code.
+pub data Exchange { request: Text, reply: Text }
+
+fn one_of(edit rng: Rng, choices: [Int]) -> Int { choices[rng.below(choices.size)] }
+
+pub fn some_mount(edit rng: Rng) -> Model {
+  Model {
+    limit: one_of(edit rng, [180_000, 200_500, 270_000, 360_000, 540_000, 720_000]),
+    azimuth_speed: one_of(edit rng, [11_500, 12_000, 30_000, 90_000]),
+    elevation_speed: one_of(edit rng, [2500, 3000, 20_000]),
+  }
+}
+
+// The satellite mostly turns one way, so that it often has to be unwound, at up to 12.5° a second.
+fn book(edit rng: Rng, edit model: Model, name: Str) -> Exchange {
+  free_from = model.flights.last()?.end() else model.now
+  start = one_of(edit rng, [model.now, free_from, free_from]) + one_of(edit rng, [0, 0, 1, 40])
+  drift = one_of(edit rng, [-1, 1])
+  var spot = Spot { bearing: rng.below(72) * 5000, elevation: rng.below(19) * 5000 }
+  var spots: List<Spot> = [spot], points: List<Text> = [point(start, spot)]
+  for _ in 0..one_of(edit rng, [1, 2, 5, 15, 40]) {
+    seconds = one_of(edit rng, [1, 2, 2, 7, 14, 14])
+    turn = drift * one_of(edit rng, [-5000, 0, 500, 5000, 10_000, 12_000, 12_000, 12_500])
+    fastest = model.elevation_speed
+    wanted =
+      one_of(edit rng, [-1, 1]) * one_of(edit rng, [0, 500, fastest, fastest + 500, fastest + 1000])
+    climb = if 0 <= spot.elevation + wanted * seconds <= 90_000 { wanted } else { 0 }
+    for _ in 0..seconds {
+      spot = Spot { bearing: spot.bearing + turn, elevation: spot.elevation + climb }
+      spots.push(spot)
+    }
+
+    points.push(point(start + spots.size - 1, spot))
+  }
+
+  reply = model.book(Flight { name, start, spots })
+  Exchange { request: "pass {name} {points.join(" ")}", reply }
+}
+
+fn point(time: Int, spot: Spot) -> Text {
+  "{time},{degrees(spot.bearing.floor_mod(360_000))},{degrees(spot.elevation)}"
+}
+
+fn build(edit rng: Rng, edit model: Model) -> Exchange {
+  model.sheds.clear()
+  for _ in 0..rng.below(5) {
+    from = rng.below(73) * 5000
+    to = (from + one_of(edit rng, [0, 500, 20_000, 150_000])) % 360_500
+    model.sheds.push(Shed { from, to, height: rng.below(19) * 5000 })
+  }
+
+  words = model.sheds.map(it => "{degrees(it.from)},{degrees(it.to)},{degrees(it.height)}")
+  Exchange { request: "skyline {words.join(" ")}", reply: "ok" }
+}
+
+pub fn some_exchange(edit rng: Rng, edit model: Model) -> Exchange {
+  name = "p{rng.below(4)}"
+  match rng.below(16) {
+    0..=3 => book(edit rng, edit model, name)
+    4 => Exchange { request: "cancel {name}", reply: model.cancel(name) }
+    5 => Exchange { request: "passes", reply: model.passes() }
+    6 => build(edit rng, edit model)
+    7 => {
+      // A gale is usually brief, or the dish would seldom be out of its stow.
+      model.blow(one_of(edit rng, if model.wind >= 70 { [0, 49, 49, 50] } else { [0, 50, 69, 70] }))
+      Exchange { request: "wind {model.wind}", reply: "ok" }
+    }
+    8..=10 => Exchange { request: "plan {name}", reply: model.plan(name) }
+    11 => {
+      from = model.now + one_of(edit rng, [0, 1, 30])
+      until = from + one_of(edit rng, [1, 50, 400])
+      Exchange { request: "gaps {from} {until}", reply: model.gaps(from, until) }
+    }
+    else => {
+      seconds = one_of(edit rng, [0, 1, 2, 5, 10, 10, 20, 20, 40, 290])
+      for _ in 0..seconds { model.tick() }
+      Exchange { request: "advance {seconds}", reply: "ok time={model.now}" }
+    }
+  }
+}
+
+test "the known seeds reach every mode, every reason for a gap and the rarer plans" {
+  var replies = ""
+  for seed in 0..known_seeds {
+    var rng = random.new(u64(seed))
+    var mount = some_mount(edit rng)
+    for _ in 0..run_size {
+      replies.add("{some_exchange(edit rng, edit mount).reply}\n{mount.status()}\n")
+    }
+  }
+
+  for mode in "idle preparing tracking unwinding stowing stowed".words() {
+    expect replies.contains("mode={mode}")
+  }
+
+  for reason in "no_pass wind skyline unwinding slewing".words() {
+    expect replies.contains("outage={reason}") and replies.contains(" {reason}\n")
+  }
+
+  for part in ["transmitter=on", "signal=12.0", "unwinds=0", "unwinds=2", "overlap", "name_taken"] {
+    expect replies.contains(part)
+  }
+}

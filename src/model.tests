@@ -1,0 +1,227 @@
+// A slow, plain mount, written from README.md and NOTES.md, which gives the reply to each request.
+// It imports nothing from the real one, so that a slip there can't change both.
+
+// Angles are thousandths of a degree.
+const turn = 360_000
+const up = 90_000
+
+// `bearing` keeps counting past north.
+pub data Spot { bearing: Int, elevation: Int }
+pub data Shed { from: Int, to: Int, height: Int }
+
+// `spots` has where the satellite is at each second, from `start` to the end.
+pub data Flight { name: Text, start: Int, spots: List<Spot> }
+
+pub fn Flight.end(self) -> Int { @start + @spots.size - 1 }
+
+// The dish follows the named flight at a twist of its bearing plus `offset`. `row` is for a plan.
+pub data Way { name: Text, offset: Int, row: Text, is_unwinding: Bool }
+
+pub data Model {
+  limit: Int,
+  azimuth_speed: Int,
+  elevation_speed: Int,
+  now: Int = 0,
+  dish: Spot = Spot { bearing: 0, elevation: up },
+  flights: List<Flight> = [],
+  sheds: List<Shed> = [],
+  wind: Int = 0,
+  calm_seconds_needed: Int = 0,
+  way: Way? = none,
+}
+
+pub fn degrees(angle: Int) -> Text {
+  "{if angle < 0 { "-" } else { "" }}{angle.abs() / 1000}.{(angle.abs() % 1000).zero_pad(3)}"
+}
+
+pub fn Model.book(edit self, flight: Flight) -> Text {
+  if @flights.any(other => other.name == flight.name) { return "error name_taken" }
+  for second in flight.start..flight.end() {
+    if @flights.any(other => other.start <= second < other.end()) { return "error overlap" }
+  }
+
+  @flights.push(flight)
+  @flights.sort_by(other => other.start)
+  @choose_way()
+  "ok"
+}
+
+pub fn Model.cancel(edit self, name: Str) -> Text {
+  if not @flights.any(flight => flight.name == name) { return "error no_such_pass" }
+  @flights.retain(flight => flight.name != name)
+  @choose_way()
+  "ok"
+}
+
+pub fn Model.blow(edit self, speed: Int) {
+  @wind = speed
+  if speed >= 70 or (speed >= 50 and @is_stowing()) { @calm_seconds_needed = 300 }
+  @choose_way()
+}
+
+fn Model.is_stowing(self) -> Bool { @calm_seconds_needed > 0 }
+
+pub fn Model.tick(edit self) {
+  moved = @moved_dish()
+  has_caught_up = moved.bearing == @target().bearing
+  if has_caught_up and edit @way is some(way) { way.is_unwinding = false }
+  @dish = moved
+  if @wind < 50 and @is_stowing() { @calm_seconds_needed -= 1 }
+  @now += 1
+  now = @now
+  @flights.retain(flight => flight.end() > now)
+  @choose_way()
+}
+
+fn Model.choose_way(edit self) {
+  if @is_stowing() or @flights.is_empty() {
+    @way = none
+    return
+  }
+
+  flight = @flights[0]
+  time = max(@now + 1, flight.start)
+  rest = flight.spots[time - flight.start..]
+  is_unwinding = @way?.name == flight.name
+  if is_unwinding and @target().bearing.abs() <= @limit { return }
+
+  // The longest lasting, then the nearest, then the furthest counterclockwise.
+  offset = List
+      .filled_by(41, i => (i - 20) * turn)
+      .min_by(
+        it => (
+          -(rest.find_where(spot => (spot.bearing + it).abs() > @limit) else rest.size),
+          (rest[0].bearing + it - @dish.bearing).abs(),
+          it,
+        )
+      )
+    else panic("there are offsets")
+  kind = if is_unwinding { "unwind" } else { "begin" }
+  row = "{kind} {time} {degrees(rest[0].bearing + offset)}\n"
+  @way = Way { name: flight.name, offset, row, is_unwinding }
+}
+
+fn Model.target(self) -> Spot {
+  if @is_stowing() { return Spot { bearing: @dish.bearing, elevation: up } }
+  way = @way else return @dish
+  spot = @flights[0].spots[max(@now + 1 - @flights[0].start, 0)]
+  Spot { bearing: spot.bearing + way.offset, elevation: spot.elevation }
+}
+
+fn Model.moved_dish(self) -> Spot {
+  (across, upward) = (@target().bearing - @dish.bearing, @target().elevation - @dish.elevation)
+  Spot {
+    bearing: @dish.bearing + across.sign() * min(across.abs(), @azimuth_speed),
+    elevation: @dish.elevation + upward.sign() * min(upward.abs(), @elevation_speed),
+  }
+}
+
+// Where the satellite is at each end of the coming second.
+fn Model.satellite(self) -> (Spot, Spot)? {
+  flight = try @flights.first_where(it => it.start <= @now < it.end())
+  (flight.spots[@now - flight.start], flight.spots[@now + 1 - flight.start])
+}
+
+fn Model.is_hidden(self, a: Spot, b: Spot) -> Bool {
+  (left, right) = (min(a.bearing, b.bearing), max(a.bearing, b.bearing))
+  for shed in @sheds {
+    to = if shed.to < shed.from { shed.to + turn } else { shed.to }
+    for turns in left / turn - 3..=right / turn {
+      is_crossed = shed.from + turns * turn <= right and left <= to + turns * turn
+      if is_crossed and min(a.elevation, b.elevation) < shed.height { return true }
+    }
+  }
+
+  false
+}
+
+fn unit_vector(spot: Spot) -> (F64, F64, F64) {
+  (across, upward) = (F64(spot.bearing) / 1000.0, F64(spot.elevation) / 1000.0)
+  level = upward.to_radians().cos()
+  (level * across.to_radians().sin(), level * across.to_radians().cos(), upward.to_radians().sin())
+}
+
+// Works out the angle from the chord between the two directions.
+fn angle_between(a: Spot, b: Spot) -> Int {
+  (u, v) = (unit_vector(a), unit_vector(b))
+  chord = ((u.0 - v.0).powi(2) + (u.1 - v.1).powi(2) + (u.2 - v.2).powi(2)).sqrt()
+  (min(chord / 2.0, 1.0).asin().to_degrees() * 2000.0).round().to_int() else panic("it's finite")
+}
+
+fn Model.outage(self) -> Text? {
+  (now, next) = @satellite() else return "no_pass"
+  if @is_stowing() { return "wind" }
+  if @is_hidden(now, next) { return "skyline" }
+  if max(angle_between(@dish, now), angle_between(@moved_dish(), next)) > 1000 {
+    return if @way?.is_unwinding == true { "unwinding" } else { "slewing" }
+  }
+
+  if @is_hidden(@dish, @moved_dish()) { "skyline" } else { none }
+}
+
+fn Model.mode(self) -> Text {
+  if @is_stowing() {
+    return if @dish.elevation == up { "stowed" } else { "stowing" }
+  }
+
+  if @flights.is_empty() { return "idle" }
+  if @satellite() is none { return "preparing" }
+  if @way?.is_unwinding == true { "unwinding" } else { "tracking" }
+}
+
+pub fn Model.status(self) -> Text {
+  error = @satellite().map(ends => angle_between(@dish, ends.0))
+  link = if @outage() is some(reason) {
+    "signal=- transmitter=off outage={reason}"
+  } else {
+    off = F64(error else panic("a link has a satellite")) / 1000.0
+    "signal={(15.0 - 3.0 * off * off).to_fixed(1)} transmitter=on outage=-"
+  }
+
+  "ok time={@now} mode={@mode()} pass={@flights.first()?.name else "-"}"
+    + " azimuth={degrees(@dish.bearing.floor_mod(turn))} elevation={degrees(@dish.elevation)}"
+    + " twist={degrees(@dish.bearing)} pointing_error={error.map(it => degrees(it)) else "-"}"
+    + " {link} wind={@wind}"
+}
+
+pub fn Model.passes(self) -> Text {
+  rows = @flights.map(flight => "pass {flight.name} {flight.start} {flight.end()}\n")
+  "{rows.join("")}ok passes={rows.size}"
+}
+
+// Returns the rows for the gaps in a span, and how many seconds they lose.
+fn Model.gap_rows(self, from: Int, until: Int) -> (List<Text>, Int) {
+  var ahead = copy self, outages = List<Text?>()
+  while ahead.now < until {
+    if ahead.now >= from { outages.push(ahead.outage()) }
+    ahead.tick()
+  }
+
+  var rows = List<Text>(), began = 0
+  for i, outage in outages {
+    if i + 1 < outages.size and outages[i + 1] == outage { continue }
+    if outage is some(reason) { rows.push("gap {from + began} {from + i + 1} {reason}\n") }
+    began = i + 1
+  }
+
+  (rows, outages.count(outage => outage is not none))
+}
+
+pub fn Model.gaps(self, from: Int, until: Int) -> Text {
+  (rows, lost) = @gap_rows(from, until)
+  "{rows.join("")}ok gaps={rows.size} lost={lost}"
+}
+
+pub fn Model.plan(self, name: Str) -> Text {
+  flight = @flights.first_where(it => it.name == name) else return "error no_such_pass"
+  var ahead = copy self, legs = List<Text>()
+  while ahead.now < flight.end() {
+    if ahead.way is some(way) and way.name == name { legs.push_unique(way.row) }
+    ahead.tick()
+  }
+
+  from = max(flight.start, @now)
+  (rows, lost) = @gap_rows(from, flight.end())
+  "{legs.join("")}{rows.join("")}ok unwinds={legs.count(leg => leg.starts_with("unwind"))}"
+    + " gaps={rows.size} lost={lost} covered={flight.end() - from - lost}"
+}
