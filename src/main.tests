@@ -445,6 +445,53 @@ test "an upload that's cut off books nothing" with scenarios {
   })
 }
 
+test "a reset forgets the passes, the skyline and the wind" with scenarios {
+  with_server(() => {
+    fresh = ask("status")
+    expect ask("pass a 100,90,30 200,100,30") == "ok"
+    expect ask("skyline 0,360,90") == "ok"
+    advance(150)
+    expect ask("wind 70") == "ok"
+    expect ask("reset") == "ok"
+    expect ask("status") == fresh
+    expect ask("pass a 100,90,30 200,100,30") == "ok"
+    expect ask("gaps 100 200") == "ok gaps=0 lost=0"
+  })
+}
+
+test "the last obstacle of the largest skyline silences the transmitter" with scenarios {
+  with_server(() => {
+    expect ask("pass a 100,50,10 200,50,10") == "ok"
+    advance(100)
+    others = "200,210,20 ".repeat(999)
+    expect refusal_of("skyline {others}200,210,20 40,60,20") == "too_many_obstacles"
+    expect status("transmitter") == "transmitter=on"
+    expect ask("skyline {others}40,60,20") == "ok"
+    expect status("transmitter") == "transmitter=off"
+  })
+}
+
+test "a plan that's made as the wind rises is of the mount before that, or after" with scenarios {
+  with_server(() => {
+    expect ask("pass a 100,0,30 200,10,30") == "ok"
+    calm = "begin 100 0.000\nok unwinds=0 gaps=0 lost=0 covered=100"
+    windy = "gap 100 200 wind\nok unwinds=0 gaps=1 lost=100 covered=0"
+    requests = ["plan a", "wind 70", "advance 50"]
+    replies = simulate(only: [], () => tasks.map_index(3, i => ask_as("client-{i}", requests[i])))
+    expect replies[0] == calm or replies[0] == windy
+    expect replies[1..] == ["ok", "ok time=50"]
+    expect ask("plan a") == windy
+  })
+}
+
+test "a connection is closed after an hour's silence, and not before" with scenarios {
+  with_server(() => {
+    expect ask("advance 1") == "ok time=1"
+    expect not write_bytes("scheduler", "", 59m).is_closed()
+    expect write_bytes("scheduler", "", 2m).is_closed()
+  })
+}
+
 // Compares each reply with the model's, and the status after it.
 fn compare_with_model(seed: u64) {
   var rng = random.new(seed)

@@ -6,21 +6,24 @@ import settings
 const day = 86_400
 const two_weeks = 14 * day
 
-// Reads a reply, and returns its last line.
+fn last_line(lines: Str) -> Str { lines.cut_last('\n').1 else lines }
+
+// Reads a reply, and returns it without its last newline.
 fn receive(client: net.Conn) -> Text {
   var text = ""
   loop {
     text.add((client.next() else panic("the server closed the connection")).utf8_lossy())
     lines = text.strip_suffix("\n") else continue
-    last = lines.cut_last('\n').1 else lines
-    if last.starts_with("ok") or last.starts_with("error") { return last }
+    last = last_line(lines)
+    if last.starts_with("ok") or last.starts_with("error") { return lines }
   }
 }
 
 fn ask(client: net.Conn, request: Str, expected: Str = "ok") {
   client.add("{request}\n".bytes)
   reply = receive(client)
-  if not reply.starts_with(expected) { panic("{request.first_bytes(40)} got {reply}") }
+  last = last_line(reply)
+  if not last.starts_with(expected) { panic("{request.first_bytes(40)} got {last}") }
 }
 
 fn try_many_clients(port: net.Port) {
@@ -64,7 +67,9 @@ fn try_many_gaps(client: net.Conn) {
   ask(client, "skyline 1,1,90")
   points = List.filled_by(day + 1, time => "{time},{if time % 3 == 1 { 1 } else { 0 }},89")
   ask(client, "pass a {points.join(" ")}")
-  ask(client, "gaps 0 {day}", "ok gaps=28800 lost=57600")
+  rows = List.filled_by(day / 3, i => "gap {3 * i} {3 * i + 2} skyline\n")
+  client.add("gaps 0 {day}\n".bytes)
+  if receive(client) != "{rows.join("")}ok gaps=28800 lost=57600" { panic("wrong gaps") }
 }
 
 fn main() {
