@@ -13,6 +13,9 @@ SPEC.md is a short brief, so these were decided here. Each is the owner's to ove
   limit. A pass that overshoots by less than the beam's width is still unwound. A way around that
   needs no unwinding wins even if the dish can't reach it before the pass begins.
 - **Can the dish tip over backward for an overhead pass?** No. Its elevation stops at 90°.
+- **Should a plan count an unwind that's already over?** It does. The plan of a pass that's under way
+  starts with the latest `begin` or `unwind`, even if that's past, since it says which way around the
+  dish is going. So after an unwind it has no `begin`, and `unwinds` includes that row.
 
 ## Rules that must always hold
 1. The cable twist never passes its limit.
@@ -20,8 +23,10 @@ SPEC.md is a short brief, so these were decided here. Each is the owner's to ove
 3. The transmitter is silent whenever the dish points below the skyline, even for part of a second.
 4. Reported gaps never overlap, and are listed in order.
 5. The dish never turns faster than its motors can.
-6. In high wind the dish heads for its stow position, and doesn't transmit.
+6. In high wind, and through the wait that follows, the dish heads for its stow position, and doesn't
+   transmit.
 7. The predicted gaps are the ones that happen, unless a caller changes something first.
+8. Booked passes are in order of time, and never overlap.
 
 ## Other rules
 - Two points that are exactly half a turn apart are joined clockwise.
@@ -32,6 +37,8 @@ SPEC.md is a short brief, so these were decided here. Each is the owner's to ove
 - If several ways around need no unwinding, the dish takes the nearest. If none will do, it takes
   the one that lasts longest, and unwinds only on reaching the limit. That gives the fewest unwinds,
   though not always the fewest lost seconds.
+- Of two ways around that are equally good and equally near, the dish takes the counterclockwise one.
+- An unwind lasts until the dish's twist has caught up with the satellite exactly.
 - After a stow, the rest of the pass is planned afresh. A plan has no `begin` if the dish will be
   stowed until the pass ends.
 - When a pass is taken up at or after its start, its `begin` is the next whole second.

@@ -79,18 +79,40 @@ A pass or a `gaps` request can span a day, and has to end within 14 days. One `a
 
 ## What's proved, and what's tested
 These are proved of the mount, for every input:
-- The cable twist never passes its limit, and the dish never turns faster than its motors can.
-- When the mount takes up a pass, if any way around can follow the rest of it without unwinding,
-  the mount chooses such a way, and that course never unwinds. That it keeps one course until the
-  pass ends or is interrupted is only tested.
-- The transmitter is silent for any second in which the dish points below the skyline, however
-  briefly.
-- The gaps of a prediction never overlap, and are in order.
-- In a wind of 70 km/h or more, the dish heads straight up at full speed, and doesn't transmit.
+- **The dish.** The cable twist never passes its limit, and the dish never turns faster than its
+  motors can. Unless it has to stow, it heads for the satellite at full speed, the way around that
+  it chose.
+- **The way around.** When the mount takes up a pass, if any way can follow the rest of it without
+  unwinding, the mount takes such a way, and the pass's plan gives such a way and no unwind. The
+  mount keeps its way until the limit forces an unwind, or the pass ends or is interrupted. Each time
+  that it chooses, it takes the way that lasts longest, and of those the nearest. A plan has no way
+  around only if the dish will be stowed until the pass ends.
+- **The satellite's path.** It goes through each uploaded point, moves steadily to the next the
+  shorter way around, and never jumps at north.
+- **The skyline.** The transmitter is silent for any second in which the dish points below the
+  skyline, however briefly.
+- **Wind.** From a wind of 70 km/h until it has been below 50 for 300 seconds, the dish heads
+  straight up at full speed, and doesn't transmit. The stow ends then.
+- **The link.** Each second gets the first reason for a gap that applies, in the order that NOTES.md
+  gives, and the transmitter is on if none does.
+- **Gaps.** The gaps of `gaps` and of `plan` never overlap, and are in order. They are exactly the
+  seconds that will have no link if the mount is only advanced, with the reasons that it will give.
+- **Booking.** Passes stay in order, and never overlap or share a name. A valid pass is accepted,
+  and stays booked until it ends or is canceled, or the mount is reset.
+
+The proofs begin with a request that has been parsed, and stop at the values that go into its reply.
+They take the pointing error as it's worked out, and say nothing of a request that panics. The ranges
+of times, angles and speeds are checked at run time.
 
 These are only tested:
-- The predicted gaps are the ones that happen, and the transmitter is on when it should be.
-- A pass that has to be unwound gets the fewest unwinds possible.
-- Reading requests, filling in a pass between its points, and writing the replies.
-- Booking and canceling, pointing error and signal, and when the dish comes out of stow.
+- Reading options and requests, passing them to the mount, `reset`, and writing the replies, with
+  their totals.
+- Pointing error and signal.
+- The mode, and when an unwind is over, which decides whether a gap is `unwinding` or `slewing`.
+- That a pass that has to be unwound gets the fewest unwinds possible.
+- That a plan's `begin` and `unwind` rows are the very ones that the mount goes on to follow.
+- That the dish stays where it is when it has no pass.
 - Several clients at once, and the largest requests.
+
+One test sends made-up requests to the whole server, and compares each reply with that of a plain
+model, src/model.tests, which shares no code with it.
