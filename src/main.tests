@@ -408,7 +408,31 @@ test "the plan of a pass that's under way starts with the leg that the dish is o
       """
 
     advance(300)
-    expect ask("plan a") == "unwind 371 -89.000\nok unwinds=1 gaps=0 lost=0 covered=50"
+    expect ask("plan a") == "begin 371 -89.000\nok unwinds=0 gaps=0 lost=0 covered=50"
+  })
+}
+
+test "a plan counts an unwind until it's over, and no longer" with scenarios {
+  with_server(() => {
+    expect ask("pass a 100,0,30 250,150,30 400,300,30 550,90,30 700,240,30 850,30,30") == "ok"
+    advance(421)
+    expect status("mode") == "mode=unwinding"
+    expect ask("plan a") == """
+      unwind 371 -89.000
+      unwind 731 -89.000
+      gap 421 422 unwinding
+      gap 730 782 unwinding
+      ok unwinds=2 gaps=2 lost=53 covered=376
+      """
+
+    advance(1)
+    expect status("mode") == "mode=tracking"
+    expect ask("plan a") == """
+      begin 371 -89.000
+      unwind 731 -89.000
+      gap 730 782 unwinding
+      ok unwinds=1 gaps=1 lost=52 covered=376
+      """
   })
 }
 
