@@ -63,6 +63,18 @@ spec fn avoids_unwinding(legs: [Leg], pass: Pass, limit: Int) -> Bool {
   }
 }
 
+// Whether the mount, if it's left alone, will be on the leg before `until`, and will be unwinding
+// then just if the leg is called an unwind.
+spec fn comes_true(leg: Leg, mount: Mount, pass: Pass, until: Int) -> Bool {
+  any second in mount.now..until {
+    after(mount, second - mount.now) is some(then)
+      and then.course is some(course)
+      and course.pass.start == pass.start
+      and (course.leg.time, course.leg.twist) == (leg.time, leg.twist)
+      and course.is_unwinding == (leg.kind is :unwind)
+  }
+}
+
 pub fn plan(mount: Mount, name: Str) -> Plan fails Refusal {
   claim succeeds == mount.schedule.passes.any(pass => pass.name == name)
 
@@ -70,6 +82,13 @@ pub fn plan(mount: Mount, name: Str) -> Plan fails Refusal {
   claim every pass in mount.schedule.passes {
     if succeeds and pass.name == name {
       avoids_unwinding(result.legs, pass, mount.dish.limits.twist)
+    }
+  }
+
+  // Each leg is one that the mount will follow, and each unwind is under way or still to come.
+  claim every pass in mount.schedule.passes {
+    if succeeds and pass.name == name {
+      every leg in result.legs { comes_true(leg, mount, pass, pass.end()) }
     }
   }
 
@@ -98,6 +117,7 @@ pub fn plan(mount: Mount, name: Str) -> Plan fails Refusal {
     invariant ahead.wind == mount.wind and ahead.dish.limits == mount.dish.limits
     invariant ahead.now == pass.end() or ahead.schedule.passes.has(pass)
     invariant avoids_unwinding(legs, pass, mount.dish.limits.twist)
+    invariant every leg in legs { comes_true(leg, mount, pass, ahead.now) }
     invariant if ahead.now == pass.end() {
       legs.is_empty() == mount.wind.requires_stow(pass.end() - 1)
     }

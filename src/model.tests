@@ -215,6 +215,10 @@ pub fn Model.gaps(self, from: Int, until: Int) -> Text {
 pub fn Model.plan(self, name: Str) -> Text {
   flight = @flights.first_where(it => it.name == name) else return "error no_such_pass"
   var ahead = copy self, legs = List<Text>()
+  if edit ahead.way is some(way) and not way.is_unwinding {
+    way.row = way.row.replace("unwind", "begin")
+  }
+
   while ahead.now < flight.end() {
     if ahead.way is some(way) and way.name == name { legs.push_unique(way.row) }
     ahead.tick()
