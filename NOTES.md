@@ -13,9 +13,6 @@ SPEC.md is a short brief, so these were decided here. Each is the owner's to ove
   limit. A pass that overshoots by less than the beam's width is still unwound. A way around that
   needs no unwinding wins even if the dish can't reach it before the pass begins.
 - **Can the dish tip over backward for an overhead pass?** No. Its elevation stops at 90°.
-- **Should a plan count an unwind that's already over?** It does. The plan of a pass that's under way
-  starts with the latest `begin` or `unwind`, even if that's past, since it says which way around the
-  dish is going. So after an unwind it has no `begin`, and `unwinds` includes that row.
 
 ## Rules that must always hold
 1. The cable twist never passes its limit.
@@ -42,6 +39,8 @@ SPEC.md is a short brief, so these were decided here. Each is the owner's to ove
 - After a stow, the rest of the pass is planned afresh. A plan has no `begin` if the dish will be
   stowed until the pass ends.
 - When a pass is taken up at or after its start, its `begin` is the next whole second.
+- The plan of a pass that's under way starts with the way around that the dish is on, at the time
+  that it took it. That row is an `unwind` while the dish is still unwinding, and else a `begin`.
 - A prediction takes the wind to stay as it is.
 - A second has a link only if the pointing error is at most 1° at both of its ends.
 - An obstacle includes both of its edges, and a direction exactly at its height is clear. A second

@@ -54,7 +54,7 @@ are degrees, with up to three decimals. Azimuth is 0 to 360, clockwise from nort
 | `cancel NAME` | Removes a pass, even one that has begun. |
 | `passes` | Lists `pass NAME START END` for each pass that hasn't ended. |
 | `skyline FROM,TO,HEIGHT …` | Replaces the skyline. Each obstacle runs clockwise between two azimuths, and `0,360,5` goes all the way around. With none, the horizon is flat. |
-| `plan NAME` | Predicts the rest of a pass: `begin TIME TWIST`, an `unwind TIME TWIST` for each change to another way around, and then its gaps. |
+| `plan NAME` | Predicts the rest of a pass: `begin TIME TWIST`, an `unwind TIME TWIST` for each change to another way around that isn't over yet, and then its gaps. |
 | `gaps FROM UNTIL` | Predicts the gaps in a span of time, as `gap FROM UNTIL REASON`. Neither includes the second that begins at its UNTIL. |
 | `wind KMH` | Sets the wind. At 70 the dish stows, pointing straight up, until the wind has been below 50 for 300 seconds. |
 | `advance SECONDS` | Runs the mount for that long. |

@@ -125,13 +125,15 @@ pub fn plan(mount: Mount, name: Str) -> Plan fails Refusal {
     invariant if ahead.now < pass.end() and legs.first() is some(first) {
       ahead.course is some(course)
         and course.pass == pass
-        and (course.leg == first or not can_follow(pass, first.time - pass.start, course.limit))
+        and (course.leg.time == first.time
+          or not can_follow(pass, first.time - pass.start, course.limit))
     }
 
     if ahead.course is some(course)
         and course.pass.start == pass.start
-        and legs.last() != course.leg {
-      legs.push(course.leg)
+        and legs.last()?.time != course.leg.time {
+      // An unwind that's over isn't part of what's to come, so the plan begins where it led.
+      legs.push(Leg { ..course.leg, kind: if course.is_unwinding { :unwind } else { :begin } })
     }
 
     if ahead.now >= from { gaps.record(link.outage(ahead)) }
