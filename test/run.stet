@@ -72,6 +72,23 @@ fn try_many_gaps(client: net.Conn) {
   if receive(client) != "{rows.join("")}ok gaps=28800 lost=57600" { panic("wrong gaps") }
 }
 
+// These plans are slow, with so many obstacles. The reply to the wind mustn't wait for all of them.
+fn try_requests_sent_together(client: net.Conn) {
+  ask(client, "reset")
+  ask(client, "pass a 0,0,10 {day},90,20")
+  ask(client, "skyline {List.filled(1000, "200,210,80").join(" ")}")
+  client.add("wind 10\n{"plan a\n".repeat(3)}".bytes)
+  plan = "\nbegin 1 0.001\ngap 0 27 slewing\nok unwinds=0 gaps=1 lost=27 covered=86373"
+  expected = "ok{plan.repeat(3)}"
+  var replies = receive(client)
+  if replies == expected {
+    panic("a reply was held back until later requests were done")
+  }
+
+  while replies.size < expected.size { replies.add("\n{receive(client)}") }
+  if replies != expected { panic("wrong replies") }
+}
+
 fn main() {
   program = Env.get("PROGRAM") else panic("PROGRAM isn't set")
   port = settings.port("PORT") else panic("PORT isn't set")
@@ -85,6 +102,7 @@ fn main() {
   try_most_passes(client)
   try_longest_passes(client)
   try_many_gaps(client)
+  try_requests_sent_together(client)
   ask(client, "status{" ".repeat((1 << 20) - 6)}")
   ask(client, "status{" ".repeat((1 << 20) - 5)}", "error line_too_long")
 
