@@ -74,6 +74,7 @@ fn report(
   edit connection: listener.Connection,
   describe: pure fn(Mount) -> Text fails Refusal,
 ) -> Text {
+  connection.flush()  // The replies to earlier requests needn't wait for it either.
   connection.reserve_memory(report_memory)
   snapshot = shared_state.read(Station, mount => mount)
   cores.compute(() => describe(snapshot)) else fail listener.EndReason.aborted
