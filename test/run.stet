@@ -1,4 +1,4 @@
-// Runs the built server with many clients, and with the largest requests that it allows.
+// Runs the built server with bad options, many clients, and the largest requests that it allows.
 import exec
 import net
 import settings
@@ -89,9 +89,29 @@ fn try_requests_sent_together(client: net.Conn) {
   if replies != expected { panic("wrong replies") }
 }
 
+fn try_bad_options(program: Str, port: net.Port) {
+  for (option, value) in [
+    ("--twist-limit", "179.999"),
+    ("--twist-limit", "720.001"),
+    ("--twist-limit", "270.0001"),
+    ("--azimuth-speed", "0"),
+    ("--azimuth-speed", "90.001"),
+    ("--elevation-speed", "0"),
+    ("--elevation-speed", "90.001"),
+  ] {
+    command = exec.any_program(program, ["--listen", "127.0.0.1:{port}", option, value])
+    run = exec.run(command, timeout: 10s)
+    if run.status is not :exited(2) or not run.error.contains(option) {
+      panic("{option} {value} wasn't refused")
+    }
+  }
+}
+
 fn main() {
   program = Env.get("PROGRAM") else panic("PROGRAM isn't set")
   port = settings.port("PORT") else panic("PORT isn't set")
+  try_bad_options(program, port)
+
   command = exec.any_program(program, ["--listen", "127.0.0.1:{port}"])
   :started(server) = exec.start(command, exec.Start { output: :pipe, error: :inherit })
     else panic("the server didn't start")
