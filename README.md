@@ -50,7 +50,7 @@ are degrees, with up to three decimals. Azimuth is 0 to 360, clockwise from nort
 
 | Request | What it does |
 |-|-|
-| `pass NAME TIME,AZIMUTH,ELEVATION …` | Books a pass of two or more points. Between them the satellite moves steadily, the shorter way around. Passes can't overlap. |
+| `pass NAME TIME,AZIMUTH,ELEVATION …` | Books a pass of two or more points. Between them the satellite moves steadily, the shorter way around, or clockwise for exactly half a turn. Passes can't overlap. |
 | `cancel NAME` | Removes a pass, even one that has begun. |
 | `passes` | Lists `pass NAME START END` for each pass that hasn't ended. |
 | `skyline FROM,TO,HEIGHT …` | Replaces the skyline. Each obstacle runs clockwise between two azimuths, and `0,360,5` goes all the way around. With none, the horizon is flat. |
@@ -86,7 +86,10 @@ These are proved of the mount, for every input:
   unwinding, the mount takes such a way, and the pass's plan gives such a way and no unwind. The
   mount keeps its way until the limit forces an unwind, or the pass ends or is interrupted. Each time
   that it chooses, it takes the way that lasts longest, and of those the nearest. A plan has no way
-  around only if the dish will be stowed until the pass ends.
+  around only if the dish will be stowed until the pass ends. All this is of the whole path, hidden
+  or not, with each exact half turn taken clockwise. It doesn't promise the fewest lost seconds.
+- **A plan's rows.** Each `begin` or `unwind` is a way around that the mount will be on, and each
+  `unwind` is under way or still to come.
 - **The satellite's path.** It goes through each uploaded point, moves steadily to the next the
   shorter way around, and never jumps at north.
 - **The skyline.** The transmitter is silent for any second in which the dish points below the
@@ -110,7 +113,7 @@ These are only tested:
 - Pointing error and signal.
 - The mode, and when an unwind is over, which decides whether a gap is `unwinding` or `slewing`.
 - That a pass that has to be unwound gets the fewest unwinds possible.
-- That a plan's `begin` and `unwind` rows are the very ones that the mount goes on to follow.
+- That a plan lists every unwind, once and in order.
 - That the dish stays where it is when it has no pass.
 - Several clients at once, and the largest requests.
 
