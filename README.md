@@ -86,8 +86,8 @@ These are proved of the mount, for every input:
   unwinding, the mount takes such a way, and the pass's plan gives such a way and no unwind. The
   mount keeps its way until the limit forces an unwind, or the pass ends or is interrupted. Each time
   that it chooses, it takes the way that lasts longest, and of those the nearest. A plan has no way
-  around only if the dish will be stowed until the pass ends. All this is of the whole path, hidden
-  or not, with each exact half turn taken clockwise. It doesn't promise the fewest lost seconds.
+  around only if the dish will be stowed until the pass ends. The choice ignores the skyline,
+  and takes each exact half turn to be clockwise, so it may not lose the fewest seconds.
 - **A plan's rows.** Each `begin` or `unwind` is a way around that the mount will be on, and each
   `unwind` is under way or still to come.
 - **The satellite's path.** It goes through each uploaded point, moves steadily to the next the
