@@ -1,34 +1,17 @@
 # Notes
 
 ## Open questions
-SPEC.md is a short brief, so these were decided here. Each is the owner's to overrule.
+The ticket on priorities left these open, so they were decided here. Each is the owner's to overrule.
 
-- **Which way does a satellite go between two points exactly half a turn apart?** Clockwise, even if
-  only the other way avoids an unwind. A pass straight overhead has such points. With a twist limit
-  of 200°, `pass a 100,100,10 200,100,85 230,280,85 330,280,10` is unwound and loses 46 seconds, but
-  with 280.001 for 280 it loses none. The mount could choose the way that needs no unwinding, but the
-  satellite's path, and so what hides it, would then depend on the twist limit.
-- **Should the skyline, the turning speed or the next pass affect the way around?** They affect only
-  the gaps. The way is chosen by the twist limit and where the dish is, so some gaps are avoidable:
-  - The dish follows a satellite that's hidden. With `skyline 80,100,40`, the pass
-    `100,85,30 200,185,30 300,285,30` is unwound and loses 31 seconds. Beginning where it comes into
-    view would need no unwind, and lose 16.
-  - After `100,170,30 200,180,30`, the pass `210,200,30 300,330,30` loses 38 seconds. It would lose
-    none if the first went the other way around.
-- **Should points be joined across the sky, and not by azimuth and elevation?** They aren't, so a pass
-  needs close points near the zenith. `100,90,10 200,0,90 300,270,10` is taken to curve through the
-  north, with no gap, where one that goes straight overhead loses 30 seconds.
-- **What are the real mount's figures?** The twist limit, the turning speeds, the beam's width and
-  the wind thresholds are plausible guesses. README.md lists them.
-- **Should the mount run in real time?** Its clock moves only when a caller says so, so that a
-  scheduler's tests repeat exactly and a day takes no time.
-- **Is there one mount, or one for each caller?** There is one, shared by all connections, as on
-  the station. It isn't saved, and anyone who can connect may command it.
-- **What does "can be followed" mean?** That the satellite's exact azimuth stays within the twist
-  limit. A pass that overshoots by less than the beam's width is still unwound. A way around that
-  needs no unwinding wins even if the dish can't reach it before the pass begins. That can cost most
-  of a pass: with the dish at 100° as it begins, `100,100,30 140,270.001,30` loses 36 of its 40 seconds.
-- **Can the dish tip over backward for an overhead pass?** No. Its elevation stops at 90°.
+- **Does a pass's hidden end count in choosing its way around?** The part after its setting does.
+  The way is chosen from the rising point to the pass's last point, so a skyline that's lowered in
+  the middle of a pass forces no unwind (rule 2). The dish may then take the further of two ways that
+  both last until the setting.
+- **Should a pass that the dish left early for keep it from an equal that rises sooner?** It does,
+  since it counts as up and the dish keeps the one that it has. That goes for two passes without a
+  priority too, so booking a pass of priority 1 can cost one of them all of its time.
+- **What if a skyline hides the pass that's being followed, so that it has yet to rise?** The dish
+  decides afresh, as it does when a rising that it's waiting for is moved.
 
 ## Rules that must always hold
 1. The cable twist never passes its limit.
@@ -39,29 +22,50 @@ SPEC.md is a short brief, so these were decided here. Each is the owner's to ove
 6. In high wind, and through the wait that follows, the dish heads for its stow position, and doesn't
    transmit.
 7. The predicted gaps are the ones that happen, unless a caller changes something first.
-8. Booked passes are in order of time, and never overlap.
+8. Booked passes are in order of start, and then of name. One without a priority overlaps nothing,
+   and at most 16 are under way in any second.
+9. The dish never spends a second on a pass while one of higher priority is up, or if that second
+   would leave it late for one.
+10. No second is covered for two passes, and `plan`, `gaps`, `timeline` and what then happens all
+    agree.
+11. Priorities, risings and handovers change no answer where no pass has a priority.
 
 ## Other rules
 - An angle that needs more than three decimals is refused, and not rounded.
 - A pass may begin at the mount's present time, or just as another ends. Its name is free again once
   it has ended.
-- The dish heads for the next pass as soon as it's free, and stays where it is if there's none.
+- A pass that's both in a crowded second and over one without a priority is refused as `overlap`.
+- Names are ordered by their bytes, so `Z` comes before `a`, and `a10` before `a9`.
+- The mount isn't saved.
+- The dish heads for the next pass to rise as soon as it's free, and stays where it is if there's none.
+- A pass with a priority that's hidden throughout is never up. It's still listed, and under way.
+- Whether the dish would be late for a pass is judged by the way around that it would choose from
+  where it will be in a second. If turning to that pass would make it late for a higher one, it goes
+  to the higher one.
+- A stowed dish has no pass, so after a stow it has none to keep among equals.
+- A satellite that's exactly half a turn from its next point goes clockwise, even if only the other
+  way avoids an unwind. Points are joined by azimuth and elevation, and not across the sky, so a pass
+  needs close points near the zenith. The dish can't tip over backward.
+- A pass "can be followed" if its exact azimuth stays within the twist limit. Such a way around wins
+  even if the dish can't reach it in time. The turning speed and the next pass don't affect the way,
+  and the skyline only sets the rising point that it's chosen from.
 - If several ways around need no unwinding, the dish takes the nearest. If none will do, it takes
   the one that lasts longest, and unwinds only on reaching the limit. That gives the fewest unwinds,
   though not always the fewest lost seconds.
 - Of two ways around that are equally good and equally near, the dish takes the counterclockwise one.
 - An unwind lasts until the dish's twist has caught up with the satellite exactly.
-- After a stow, the rest of the pass is planned afresh. A plan has no `begin` if the dish will be
-  stowed until the pass ends.
-- When a pass is taken up at or after its start, its `begin` is the next whole second.
-- The plan of a pass that's under way starts with the way around that the dish is on, at the time
+- After a stow or a handover, the rest of the pass is planned afresh.
+- When a pass is taken up at or after its rising, its `begin` is the next whole second. A wait that's
+  given up before the rising has no `begin`.
+- The plan of a pass that's being followed starts with the way around that the dish is on, at the time
   that it took it. That row is an `unwind` while the dish is still unwinding, and else a `begin`.
 - A prediction takes the wind to stay as it is.
 - A second has a link only if the pointing error is at most 1° at both of its ends.
 - An obstacle includes both of its edges, and a direction exactly at its height is clear. A second
   is blocked if any azimuth crossed in it is hidden at the lowest elevation reached in it.
 - If a second has several reasons for a gap, the first of these is given: no pass, wind, a hidden
-  satellite, unwinding, slewing, a hidden aim. A new gap begins when the reason changes.
+  satellite, a handover (`busy` in a plan), unwinding, slewing, a hidden aim. A new gap begins when
+  the reason changes.
 - A caller may send requests without waiting for each reply, but has to read as it goes. One that
   sends megabytes first is stalled, and is cut off after a minute.
 - A connection that's silent for an hour is closed.
