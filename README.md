@@ -56,6 +56,7 @@ are degrees, with up to three decimals. Azimuth is 0 to 360, clockwise from nort
 | `skyline FROM,TO,HEIGHT …` | Replaces the skyline. Each obstacle runs clockwise between two azimuths, and `0,360,5` goes all the way around. With none, the horizon is flat. |
 | `plan NAME` | Predicts the rest of a pass: `begin TIME TWIST`, an `unwind TIME TWIST` for each change to another way around that isn't over yet, and then its gaps. |
 | `gaps FROM UNTIL` | Predicts the gaps in a span of time, as `gap FROM UNTIL REASON`. Neither includes the second that begins at its UNTIL. |
+| `timeline FROM UNTIL` | Predicts each unbroken stretch of following one pass, cut to the span, as `follow NAME FROM UNTIL COVERED`. COVERED counts the seconds with a link. It ends `ok stretches=N covered=TOTAL`. |
 | `wind KMH` | Sets the wind. At 70 the dish stows, pointing straight up, until the wind has been below 50 for 300 seconds. |
 | `advance SECONDS` | Runs the mount for that long. |
 | `status` | Reports where the dish is, and its link for the coming second. A value that doesn't apply is `-`. |
@@ -74,7 +75,7 @@ the status's `outage`, is one of these:
 | `unwinding` | The dish is turning back from its twist limit. |
 | `slewing` | The dish is too slow: it's late for the pass, or the satellite has outrun it, as one can overhead. |
 
-A pass or a `gaps` request can span a day, and has to end within 14 days. One `advance` can cover
+A pass, `gaps` or `timeline` can span a day, and has to end within 14 days. One `advance` can cover
 14 days. The mount holds 10,000 passes and 1,000 obstacles.
 
 ## What's proved, and what's tested

@@ -18,9 +18,21 @@ pub type Command =
   | set_skyline(skyline: Frozen<Skyline>)
   | set_wind(speed: WindSpeed)
   | gaps(from: Time, until: Time)
+  | timeline(from: Time, until: Time)
   | plan(name: Text)
 
-type Verb = status | advance | reset | pass | cancel | passes | skyline | wind | gaps | plan
+type Verb =
+  | status
+  | advance
+  | reset
+  | pass
+  | cancel
+  | passes
+  | skyline
+  | wind
+  | gaps
+  | timeline
+  | plan
 
 pub fn parse(line: [u8]) -> Command fails Refusal {
   text = line.utf8_lossy()
@@ -40,6 +52,7 @@ pub fn parse(line: [u8]) -> Command fails Refusal {
       :set_skyline(Frozen.of(Skyline.new(obstacles.map(word => parse_obstacle(word)))))
     (:wind, [speed]) => :set_wind(parse_wind_speed(speed))
     (:gaps, [from, until]) => :gaps(parse_time(from), parse_time(until))
+    (:timeline, [from, until]) => :timeline(parse_time(from), parse_time(until))
     (:plan, [name]) => :plan(parse_name(name))
     else => fail Refusal.bad_arguments
   }

@@ -6,6 +6,7 @@ import ./link
 import ./mount { Mount, after }
 import ./pass { Pass }
 import ./refusal { Refusal }
+import ./timeline { Timeline }
 
 // Whether the gaps are just those seconds of the span in which the mount, if it's left alone, will
 // have no link, and give the reason that it will have then.
@@ -17,16 +18,19 @@ spec fn predicts(gaps: Gaps, mount: Mount, from: Int, until: Int) -> Bool {
     }
 }
 
+fn check_span(now: Time, from: Time, until: Time) fails Refusal {
+  if until <= from { fail Refusal.out_of_order }
+  if from < now { fail Refusal.in_the_past }
+  if until > now + horizon { fail Refusal.too_far_ahead }
+  if until - from > day { fail Refusal.longer_than_a_day }
+}
+
 pub fn gaps_between(mount: Mount, from: Time, until: Time) -> Gaps fails Refusal {
   claim succeeds
     == (mount.now <= from < until <= mount.now + 14 * 86_400 and until - from <= 86_400)
   claim if succeeds { predicts(result, mount, from, until) }
 
-  if until <= from { fail Refusal.out_of_order }
-  if from < mount.now { fail Refusal.in_the_past }
-  if until > mount.now + horizon { fail Refusal.too_far_ahead }
-  if until - from > day { fail Refusal.longer_than_a_day }
-
+  check_span(mount.now, from, until)
   var ahead = copy mount, gaps = Gaps.starting_at(from)
   while ahead.now < until {
     invariant mount.now <= ahead.now <= until and after(mount, ahead.now - mount.now) == ahead
@@ -37,6 +41,26 @@ pub fn gaps_between(mount: Mount, from: Time, until: Time) -> Gaps fails Refusal
   }
 
   gaps
+}
+
+pub fn timeline_between(mount: Mount, from: Time, until: Time) -> Timeline fails Refusal {
+  claim succeeds
+    == (mount.now <= from < until <= mount.now + 14 * 86_400 and until - from <= 86_400)
+
+  check_span(mount.now, from, until)
+  var ahead = copy mount, stretches = Timeline.starting_at(from)
+  while ahead.now < until {
+    if ahead.now >= from {
+      match ahead.followed() {
+        some(pass) => stretches.record(pass.name, link.is_transmitting(ahead))
+        none => stretches.skip()
+      }
+    }
+
+    ahead.tick()
+  }
+
+  stretches
 }
 
 // `seconds` is how much of the pass is still to come.

@@ -450,13 +450,29 @@ test "gaps include the time between passes, and take the wind to stay as it is" 
   })
 }
 
-test "gaps are predicted for at most a day, within the next two weeks" with scenarios {
+test "gaps and timelines are predicted for at most a day, within the next two weeks"
+    with scenarios {
   with_server(() => {
+    verb = each("gaps", "timeline")
     expect ask("reset 10") == "ok"
-    expect refusal_of("gaps 9 20") == "in_the_past"
-    expect refusal_of("gaps 20 20") == "out_of_order"
-    expect refusal_of("gaps 10 86411") == "longer_than_a_day"
-    expect refusal_of("gaps 1209600 1209611") == "too_far_ahead"
+    expect refusal_of("{verb} 10") == "bad_arguments"
+    expect refusal_of("{verb} 9 20") == "in_the_past"
+    expect refusal_of("{verb} 20 20") == "out_of_order"
+    expect refusal_of("{verb} 10 86411") == "longer_than_a_day"
+    expect refusal_of("{verb} 1209600 1209611") == "too_far_ahead"
+  })
+}
+
+test "a timeline lists the stretches in which each pass is followed, cut to the span"
+    with scenarios {
+  with_server(() => {
+    expect ask("timeline 0 100") == "ok stretches=0 covered=0"
+    expect ask("pass a 100,0,30 200,10,30") == "ok"
+    expect ask("pass b 200,70,30 300,70,30") == "ok"
+    expect ask("timeline 0 400")
+      == "follow a 100 200 100\nfollow b 200 300 90\nok stretches=2 covered=190"
+    expect ask("timeline 150 205")
+      == "follow a 150 200 50\nfollow b 200 205 0\nok stretches=2 covered=50"
   })
 }
 
@@ -516,7 +532,7 @@ test "a connection is closed after an hour's silence, and not before" with scena
   })
 }
 
-// Compares each reply with the model's, and the status after it.
+// Compares each reply with the model's, and the status and the timeline after it.
 fn compare_with_model(seed: u64) {
   var rng = random.new(seed)
   var mount = callers.some_mount(edit rng)
@@ -538,6 +554,9 @@ fn compare_with_model(seed: u64) {
       brief = if reply.words().list() is ["error", code, ..] { "error {code}" } else { reply }
       expect (exchange.request, brief) == (exchange.request, exchange.reply)
       expect (exchange.request, ask("status")) == (exchange.request, mount.status())
+      (from, until) = (mount.now + 1, mount.now + 100)
+      expect (exchange.request, ask("timeline {from} {until}"))
+        == (exchange.request, mount.timeline(from, until))
     }
   })
 }

@@ -212,6 +212,31 @@ pub fn Model.gaps(self, from: Int, until: Int) -> Text {
   "{rows.join("")}ok gaps={rows.size} lost={lost}"
 }
 
+pub fn Model.timeline(self, from: Int, until: Int) -> Text {
+  var ahead = copy self, names = List<Text?>(), links = List<Bool>()
+  while ahead.now < until {
+    if ahead.now >= from {
+      names.push(if ahead.satellite() is none { none } else { ahead.way?.name })
+      links.push(ahead.outage() is none)
+    }
+
+    ahead.tick()
+  }
+
+  var rows = List<Text>(), began = 0
+  for i, name in names {
+    if i + 1 < names.size and names[i + 1] == name { continue }
+    if name is some(followed) {
+      covered = links[began..i + 1].count(link => link)
+      rows.push("follow {followed} {from + began} {from + i + 1} {covered}\n")
+    }
+
+    began = i + 1
+  }
+
+  "{rows.join("")}ok stretches={rows.size} covered={links.count(link => link)}"
+}
+
 pub fn Model.plan(self, name: Str) -> Text {
   flight = @flights.first_where(it => it.name == name) else return "error no_such_pass"
   var ahead = copy self, legs = List<Text>()

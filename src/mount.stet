@@ -165,6 +165,12 @@ pub fn Mount.next_dish(self) -> Dish {
   @dish.turned_toward(course.twist(), course.elevation())
 }
 
+// Returns the pass that has the dish, once it has begun.
+pub fn Mount.followed(self) -> read Pass? {
+  course = try @course
+  if @now < course.pass.start { none } else { course.pass.value }
+}
+
 // Returns none between passes.
 pub fn Mount.satellite(self) -> Satellite? {
   pass = try @schedule.passes.first()

@@ -4,6 +4,7 @@ import ./forecast { Plan }
 import ./gaps { Gaps }
 import ./link
 import ./mount { Mount }
+import ./timeline { Timeline }
 
 // Stands for a value that doesn't exist at the moment.
 const absent = "-"
@@ -32,6 +33,11 @@ pub fn passes(mount: Mount) -> Text {
 }
 
 pub fn gaps(gaps: Gaps) -> Text { "{gap_rows(gaps)}ok {gap_totals(gaps)}\n" }
+
+pub fn timeline(timeline: Timeline) -> Text {
+  rows = timeline.list.map(it => "follow {it.name} {it.from} {it.until} {it.covered}\n")
+  "{rows.join("")}ok stretches={rows.size} covered={timeline.covered()}\n"
+}
 
 pub fn plan(plan: Plan) -> Text {
   legs = plan.legs.map(leg => "{leg.kind.name} {leg.time} {angle.format(leg.twist)}\n").join("")

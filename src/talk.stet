@@ -59,6 +59,10 @@ fn run(edit connection: listener.Connection, request: Command) -> Text {
     :set_wind(speed) => change(mount => mount.set_wind(speed))
     :gaps(from, until) =>
       report(edit connection, mount => reply.gaps(forecast.gaps_between(mount, from, until)))
+    :timeline(from, until) => report(
+      edit connection,
+      mount => reply.timeline(forecast.timeline_between(mount, from, until)),
+    )
     :plan(name) => report(edit connection, mount => reply.plan(forecast.plan(mount, name)))
   }
 }
