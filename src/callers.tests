@@ -45,7 +45,7 @@ fn book(edit rng: Rng, edit model: Model, name: Str) -> Exchange {
     points.push(point(start + spots.size - 1, spot))
   }
 
-  reply = model.book(Flight { name, start, spots })
+  reply = model.book(Flight { name, priority: none, start, spots })
   Exchange { request: "pass {name} {points.join(" ")}", reply }
 }
 

@@ -1,7 +1,7 @@
 // Parses a request, and checks the range of each number in it.
 import ./angle { Azimuth, Elevation }
 import ./clock { Time }
-import ./pass { Pass, Point }
+import ./pass { Pass, Point, Priority }
 import ./refusal { Refusal }
 import ./skyline { Obstacle, Skyline }
 import ./wind { WindSpeed }
@@ -43,9 +43,7 @@ pub fn parse(line: [u8]) -> Command fails Refusal {
     (:advance, [seconds]) => :advance(parse_time(seconds))
     (:reset, []) => :reset(0)
     (:reset, [now]) => :reset(parse_time(now))
-    (:pass, [name, ..]) => {
-      :book(Frozen.of(Pass.new(parse_name(name), words[2..].map(word => parse_point(word)))))
-    }
+    (:pass, [name, ..]) => :book(Frozen.of(parse_pass(parse_name(name), words[2..])))
     (:cancel, [name]) => :cancel(parse_name(name))
     (:passes, []) => :passes
     (:skyline, obstacles) =>
@@ -56,6 +54,17 @@ pub fn parse(line: [u8]) -> Command fails Refusal {
     (:plan, [name]) => :plan(parse_name(name))
     else => fail Refusal.bad_arguments
   }
+}
+
+fn parse_pass(name: Str, words: [Str]) -> Pass {
+  priority = words.first()?.strip_prefix("priority=")
+    else return Pass.new(name, words.map(word => parse_point(word)))
+  number = parse_priority(priority)
+  Pass.new(name, words[1..].map(word => parse_point(word)), number)
+}
+
+fn parse_priority(word: Str) -> Priority {
+  Priority.of(word.to_int() else fail Refusal.bad_priority) else fail Refusal.bad_priority
 }
 
 fn parse_time(word: Str) -> Time {

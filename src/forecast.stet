@@ -93,7 +93,7 @@ spec fn comes_true(leg: Leg, mount: Mount, pass: Pass, until: Int) -> Bool {
   any second in mount.now..until {
     after(mount, second - mount.now) is some(then)
       and then.course is some(course)
-      and course.pass.start == pass.start
+      and course.pass.name == pass.name
       and (course.leg.time, course.leg.twist) == (leg.time, leg.twist)
       and course.is_unwinding == (leg.kind is :unwind)
   }
@@ -154,7 +154,7 @@ pub fn plan(mount: Mount, name: Str) -> Plan fails Refusal {
     }
 
     if ahead.course is some(course)
-        and course.pass.start == pass.start
+        and course.pass.name == pass.name
         and legs.last()?.time != course.leg.time {
       // An unwind that's over isn't part of what's to come, so the plan begins where it led.
       legs.push(Leg { ..course.leg, kind: if course.is_unwinding { :unwind } else { :begin } })

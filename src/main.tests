@@ -130,6 +130,78 @@ test "of the clients that book the same time at once, only one gets it" with sce
   })
 }
 
+const low = "pass low priority=1 100,90,30 400,120,30"
+const high = "pass high priority=9 200,220,30 260,226,30"
+
+fn send(requests: [Str]) {
+  for request in requests { expect (request, ask(request)) == (request, "ok") }
+}
+
+test "passes with a priority may overlap, and are listed by start and then name" with scenarios {
+  with_server(() => {
+    send([high, low])
+    expect ask("passes") == "pass low 100 400 priority=1\npass high 200 260 priority=9\nok passes=2"
+    send(["pass a9 priority=5 100,0,30 150,0,30", "pass a10 priority=2 100,0,30 500,0,30"])
+    send(["pass fixed 500,0,30 600,0,30"])
+    advance(149)
+    expect ask("passes") == """
+      pass a10 100 500 priority=2
+      pass a9 100 150 priority=5
+      pass low 100 400 priority=1
+      pass high 200 260 priority=9
+      pass fixed 500 600
+      ok passes=5
+      """
+
+    // A pass is dropped as it ends, wherever it is in the list.
+    advance(251)
+    expect ask("passes") == "pass a10 100 500 priority=2\npass fixed 500 600\nok passes=2"
+  })
+}
+
+test "a priority is 1 to 9, and a pass without one overlaps nothing" with scenarios {
+  with_server(() => {
+    send([low, "pass fixed 400,0,30 500,0,30"])
+    expect refusal_of("pass x 399,0,30 400,0,30") == "overlap"
+    expect refusal_of("pass y priority=9 499,0,30 600,0,30") == "overlap"
+    for priority in ["0", "10", "", "-1", "1.5", "high"] {
+      expect refusal_of("pass z priority={priority} 700,0,30 800,0,30") == "bad_priority"
+    }
+
+    expect refusal_of("pass priority=1 700,0,30 800,0,30") == "bad_name"
+    expect refusal_of("pass z priority=1") == "too_few_points"
+    expect refusal_of("pass z 700,0,30 800,0,30 priority=1") == "bad_point"
+    expect ask("passes") == "pass low 100 400 priority=1\npass fixed 400 500\nok passes=2"
+  })
+}
+
+test "at most 16 passes are under way in any second" with scenarios {
+  with_server(() => {
+    for i in 0..16 { send(["pass p{i} priority=3 1000,0,30 1100,0,30"]) }
+    expect refusal_of("pass x priority=9 1099,0,30 1200,0,30") == "too_crowded"
+    expect refusal_of("pass x priority=9 900,0,30 1001,0,30") == "too_crowded"
+    expect refusal_of("pass x priority=9 900,0,30 1200,0,30") == "too_crowded"
+    expect refusal_of("pass x 1000,0,30 1100,0,30") == "overlap"
+    send(["pass x priority=9 1100,0,30 1200,0,30", "pass y priority=9 900,0,30 1000,0,30"])
+
+    // This overlaps 17 passes, but only 15 at a time.
+    send(["cancel p0", "pass z priority=1 900,0,30 1200,0,30"])
+  })
+}
+
+test "of the clients that book a second's last places at once, only so many get one"
+    with scenarios {
+  with_server(() => {
+    for i in 0..14 { send(["pass p{i} priority=3 100,0,30 200,0,30"]) }
+    replies = simulate(only: [], () => {
+      tasks.map_index(3, i => ask_as("client-{i}", "pass q{i} priority=5 199,0,10 300,20,10"))
+    })
+
+    expect replies.count(reply => reply == "ok") == 2
+    expect replies.count(reply => reply.starts_with("error too_crowded")) == 1
+  })
+}
+
 fn advance(seconds: Int) { expect ask("advance {seconds}").starts_with("ok") }
 
 test "the dish goes the long way around to begin a pass that would overwind it" with scenarios {

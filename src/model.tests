@@ -10,7 +10,7 @@ pub data Spot { bearing: Int, elevation: Int }
 pub data Shed { from: Int, to: Int, height: Int }
 
 // `spots` has where the satellite is at each second, from `start` to the end.
-pub data Flight { name: Text, start: Int, spots: List<Spot> }
+pub data Flight { name: Text, priority: Int?, start: Int, spots: List<Spot> }
 
 pub fn Flight.end(self) -> Int { @start + @spots.size - 1 }
 
@@ -34,14 +34,29 @@ pub fn degrees(angle: Int) -> Text {
   "{if angle < 0 { "-" } else { "" }}{angle.abs() / 1000}.{(angle.abs() % 1000).zero_pad(3)}"
 }
 
+fn Model.under_way(self, second: Int) -> List<read Flight> {
+  var found = List<read Flight>()
+  for flight in @flights {
+    if flight.start <= second < flight.end() { found.push(flight) }
+  }
+
+  found
+}
+
 pub fn Model.book(edit self, flight: Flight) -> Text {
   if @flights.any(other => other.name == flight.name) { return "error name_taken" }
   for second in flight.start..flight.end() {
-    if @flights.any(other => other.start <= second < other.end()) { return "error overlap" }
+    for other in @under_way(second) {
+      if flight.priority is none or other.priority is none { return "error overlap" }
+    }
+  }
+
+  for second in flight.start..flight.end() {
+    if @under_way(second).size == 16 { return "error too_crowded" }
   }
 
   @flights.push(flight)
-  @flights.sort_by(other => other.start)
+  @flights.sort_by(other => (other.start, other.name[..]))
   @choose_way()
   "ok"
 }
@@ -185,7 +200,11 @@ pub fn Model.status(self) -> Text {
 }
 
 pub fn Model.passes(self) -> Text {
-  rows = @flights.map(flight => "pass {flight.name} {flight.start} {flight.end()}\n")
+  rows = @flights.map(flight => match flight.priority {
+    some(priority) => "pass {flight.name} {flight.start} {flight.end()} priority={priority}\n"
+    none => "pass {flight.name} {flight.start} {flight.end()}\n"
+  })
+
   "{rows.join("")}ok passes={rows.size}"
 }
 

@@ -41,7 +41,7 @@ pub type Mount {
 
 spec fn is_steered(course: Course?, before: Course?, dish: Dish) -> Bool {
   now = course else return true
-  if before is some(was) and was.pass.start == now.pass.start {
+  if before is some(was) and was.pass.name == now.pass.name {
     continues(now, was, dish)
   } else {
     begins_well(now, dish)
@@ -208,7 +208,7 @@ fn steer(edit course: Course?, schedule: Schedule, wind: Wind, now: Time, dish: 
   }
 
   pass = schedule.passes[0]
-  if edit course is some(kept) and kept.pass.start == pass.start {
+  if edit course is some(kept) and kept.pass.name == pass.name {
     kept.follow(now, dish)
   } else {
     course = Course.new(pass, now, dish)

@@ -9,9 +9,13 @@ pub data Point { time: Time, azimuth: Azimuth, elevation: Elevation }
 // A bearing is an azimuth that keeps counting past north, so a path from 350° to 10° ends at 370°.
 pub data Direction { bearing: Int, elevation: Elevation }
 
+// The higher, the more a pass matters.
+pub type Priority = Int where 1 <= it <= 9
+
 // `path` has the satellite's direction at each whole second, from the start to the end.
 pub type Pass {
   pub readonly name: Text,
+  pub readonly priority: Priority?,
   pub readonly start: Time,
   pub readonly path: List<Direction>,
 }
@@ -54,13 +58,14 @@ spec fn joins(path: [Direction], start: Int, points: [Point]) -> Bool {
   }
 }
 
-pub fn Pass.new(name: Str, points: [Point]) -> Pass fails Refusal {
+pub fn Pass.new(name: Str, points: [Point], priority: Priority? = none) -> Pass fails Refusal {
   claim succeeds
     == (points.size >= 2
       and is_in_order(points)
       and points[points.size - 1].time - points[0].time <= 86_400)
   claim if succeeds {
     result.name == name
+      and result.priority == priority
       and result.start == points[0].time
       and result.end() == points[points.size - 1].time
   }
@@ -75,7 +80,7 @@ pub fn Pass.new(name: Str, points: [Point]) -> Pass fails Refusal {
 
   start = points[0].time
   if points[points.size - 1].time - start > day { fail Refusal.longer_than_a_day }
-  Pass { name, start, path: path_through(points) }
+  Pass { name, priority, start, path: path_through(points) }
 }
 
 // Joins the points with steady motion, the shorter way around.
@@ -132,3 +137,5 @@ proof fn steps_are_small(turn: Int, second: Int, seconds: Int) {
 }
 
 pub fn Pass.end(self) -> Int { @start + @path.size - 1 }
+
+pub fn Pass.is_under_way(self, second: Int) -> Bool { @start <= second < @end() }

@@ -7,6 +7,7 @@ pub table Refusal    | message: Str {
   bad_time           | "a time is a whole number of seconds, from 0 to 100000000000"
   too_far_ahead      | "that is more than 14 days ahead, or past the clock's end"
   bad_name           | "a name is 1 to 64 letters, digits, _ or -, and begins with a letter or a digit"
+  bad_priority       | "a priority is a whole number from 1 to 9"
   bad_point          | "a point is TIME,AZIMUTH,ELEVATION"
   bad_azimuth        | "an azimuth is 0 to 360 degrees, with at most three decimals"
   bad_elevation      | "an elevation is 0 to 90 degrees, with at most three decimals"
@@ -16,6 +17,7 @@ pub table Refusal    | message: Str {
   in_the_past        | "that begins before the mount's time"
   name_taken         | "a pass with that name is already booked"
   overlap            | "another pass is booked for part of that time"
+  too_crowded        | "at most 16 passes can be under way in any second"
   schedule_full      | "at most 10000 passes can be booked"
   no_such_pass       | "no pass with that name is booked"
   bad_obstacle       | "an obstacle is FROM,TO,HEIGHT"

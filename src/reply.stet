@@ -28,7 +28,11 @@ pub fn status(mount: Mount) -> Text {
 }
 
 pub fn passes(mount: Mount) -> Text {
-  rows = mount.schedule.passes.map(pass => "pass {pass.name} {pass.start} {pass.end()}\n")
+  rows = mount.schedule.passes.map(pass => {
+    priority = pass.priority.map(number => " priority={number}") else ""
+    "pass {pass.name} {pass.start} {pass.end()}{priority}\n"
+  })
+
   "{rows.join("")}ok passes={rows.size}\n"
 }
 

@@ -4,16 +4,31 @@ import ./pass { Pass }
 import ./refusal { Refusal }
 
 const max_passes = 10_000
+const max_under_way = 16
 
 // The passes are frozen so that a copy of the schedule is cheap.
 pub type Schedule { pub readonly passes: List<Frozen<Pass>> = [] }
-  // Passes are in order and never overlap, so the mount need only look at the first.
+  // Passes are in order of start, and then of name.
+  claim every later in 0..@passes.size, earlier in 0..later {
+    is_listed_before(@passes[earlier], @passes[later])
+  }
+  // A pass without a priority overlaps nothing.
   claim every later in 0..@passes.size, earlier in 0..later {
     @passes[earlier].end() <= @passes[later].start
+      or (@passes[earlier].priority is not none and @passes[later].priority is not none)
   }
+  claim every second: Int { @passes.count(pass => pass.is_under_way(second)) <= 16 }
   claim every later in 0..@passes.size, earlier in 0..later {
     @passes[earlier].name != @passes[later].name
   }
+
+fn is_listed_before(a: Pass, b: Pass) -> Bool {
+  a.start < b.start or (a.start == b.start and a.name < b.name)
+}
+
+fn clash(a: Pass, b: Pass) -> Bool {
+  a.start < b.end() and b.start < a.end() and (a.priority is none or b.priority is none)
+}
 
 pub fn Schedule.new() -> Schedule { Schedule {} }
 
@@ -22,8 +37,14 @@ pub spec fn can_book(schedule: Schedule, pass: Pass, now: Int) -> Bool {
   now <= pass.start
     and pass.end() <= now + 14 * 86_400
     and schedule.passes.size < 10_000
-    and every other in schedule.passes {
-      other.name != pass.name and (other.end() <= pass.start or pass.end() <= other.start)
+    and (every other in schedule.passes {
+      other.name != pass.name
+        and (other.end() <= pass.start
+          or pass.end() <= other.start
+          or (other.priority is not none and pass.priority is not none))
+    })
+    and every second in pass.start..pass.end() {
+      schedule.passes.count(other => other.is_under_way(second)) < 16
     }
 }
 
@@ -39,12 +60,22 @@ pub fn Schedule.book(edit self, pass: Frozen<Pass>, now: Time) fails Refusal {
   if pass.start < now { fail Refusal.in_the_past }
   if pass.end() > now + horizon { fail Refusal.too_far_ahead }
   if @passes.any(other => other.name == pass.name) { fail Refusal.name_taken }
-  if @passes.any(other => other.start < pass.end() and pass.start < other.end()) {
-    fail Refusal.overlap
+  if @passes.any(other => clash(other, pass)) { fail Refusal.overlap }
+  if pass.priority is not none and @is_crowded(pass) { fail Refusal.too_crowded }
+  if @passes.size >= max_passes { fail Refusal.schedule_full }
+  @passes.insert(@passes.count(other => is_listed_before(other, pass)), pass)
+}
+
+// Whether any second of the pass has no room for it.
+fn Schedule.is_crowded(self, pass: Pass) -> Bool {
+  var counts = List.filled(pass.end() - pass.start, 0)
+  for other in @passes {
+    for second in max(other.start, pass.start)..min(other.end(), pass.end()) {
+      counts[second - pass.start] += 1
+    }
   }
 
-  if @passes.size >= max_passes { fail Refusal.schedule_full }
-  @passes.insert(@passes.count(other => other.start < pass.start), pass)
+  counts.any(count => count >= max_under_way)
 }
 
 pub fn Schedule.cancel(edit self, name: Str) fails Refusal {
@@ -60,5 +91,8 @@ pub fn Schedule.drop_ended(edit self, now: Time) {
   claim every pass in @passes { pass.end() > now and (old @passes).has(pass) }
   claim every pass in old @passes { pass.end() <= now or @passes.has(pass) }
 
-  while @passes.first() is some(pass) and pass.end() <= now { _ = @passes.remove(0) }
+  var at = 0
+  while @passes.get(at) is some(pass) and pass.start < now {
+    if pass.end() <= now { _ = @passes.remove(at) } else { at += 1 }
+  }
 }
