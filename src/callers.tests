@@ -24,9 +24,15 @@ pub fn some_mount(edit rng: Rng) -> Model {
 }
 
 // The satellite mostly turns one way, so that it often has to be unwound, at up to 12.5° a second.
-fn book(edit rng: Rng, edit model: Model, name: Str) -> Exchange {
+fn book(edit rng: Rng, edit model: Model, name: Str, priority: Int?) -> Exchange {
   free_from = model.flights.last()?.end() else model.now
-  start = one_of(edit rng, [model.now, free_from, free_from]) + one_of(edit rng, [0, 0, 1, 40])
+  start = if priority is none {
+    one_of(edit rng, [model.now, free_from, free_from]) + one_of(edit rng, [0, 0, 1, 40])
+  } else {
+    latest = max(model.flights.last()?.start else 0, model.now)
+    one_of(edit rng, [model.now, latest]) + one_of(edit rng, [0, 0, 1, 5, 20, 40])
+  }
+
   drift = one_of(edit rng, [-1, 1])
   var spot = Spot { bearing: rng.below(72) * 5000, elevation: rng.below(19) * 5000 }
   var spots: List<Spot> = [spot], points: List<Text> = [point(start, spot)]
@@ -45,7 +51,8 @@ fn book(edit rng: Rng, edit model: Model, name: Str) -> Exchange {
     points.push(point(start + spots.size - 1, spot))
   }
 
-  reply = model.book(Flight { name, priority: none, start, spots })
+  reply = model.book(Flight { name, priority, start, spots })
+  if priority is some(number) { points.insert(0, "priority={number}") }
   Exchange { request: "pass {name} {points.join(" ")}", reply }
 }
 
@@ -65,10 +72,21 @@ fn build(edit rng: Rng, edit model: Model) -> Exchange {
   Exchange { request: "skyline {words.join(" ")}", reply: "ok" }
 }
 
-pub fn some_exchange(edit rng: Rng, edit model: Model) -> Exchange {
-  name = "p{rng.below(4)}"
+// Priorities are often equal, so that ties have to be settled.
+fn some_priority(edit rng: Rng) -> Int? {
+  if rng.below(8) == 0 { none } else { one_of(edit rng, [1, 1, 2, 2, 5, 9]) }
+}
+
+pub fn some_exchange(edit rng: Rng, edit model: Model, has_priorities: Bool) -> Exchange {
+  if has_priorities and rng.below(3) == 0 {
+    name = "p{rng.below(8)}"
+    priority = some_priority(edit rng)
+    return book(edit rng, edit model, name, priority)
+  }
+
+  name = "p{rng.below(if has_priorities { 8 } else { 4 })}"
   match rng.below(16) {
-    0..=3 => book(edit rng, edit model, name)
+    0..=3 => book(edit rng, edit model, name, none)
     4 => Exchange { request: "cancel {name}", reply: model.cancel(name) }
     5 => Exchange { request: "passes", reply: model.passes() }
     6 => build(edit rng, edit model)
@@ -91,16 +109,22 @@ pub fn some_exchange(edit rng: Rng, edit model: Model) -> Exchange {
   }
 }
 
-test "the known seeds reach every mode, every reason for a gap and the rarer plans" {
+fn known_replies(has_priorities: Bool) -> Text {
   var replies = ""
   for seed in 0..known_seeds {
     var rng = random.new(u64(seed))
     var mount = some_mount(edit rng)
     for _ in 0..run_size {
-      replies.add("{some_exchange(edit rng, edit mount).reply}\n{mount.status()}\n")
+      replies.add("{some_exchange(edit rng, edit mount, has_priorities).reply}\n{mount.status()}\n")
+      replies.add("{mount.timeline(mount.now + 1, mount.now + 100)}\n")
     }
   }
 
+  replies
+}
+
+test "the known seeds reach every mode, every reason for a gap and the rarer plans" {
+  replies = known_replies(has_priorities: false)
   for mode in "idle preparing tracking unwinding stowing stowed".words() {
     expect replies.contains("mode={mode}")
   }
@@ -110,6 +134,13 @@ test "the known seeds reach every mode, every reason for a gap and the rarer pla
   }
 
   for part in ["transmitter=on", "signal=12.0", "unwinds=0", "unwinds=2", "overlap", "name_taken"] {
+    expect replies.contains(part)
+  }
+}
+
+test "with priorities, the known seeds reach passes that share the dish" {
+  replies = known_replies(has_priorities: true)
+  for part in [" busy\n", "stretches=4", "unwinds=1", "mode=unwinding", "mode=stowed", "overlap"] {
     expect replies.contains(part)
   }
 }

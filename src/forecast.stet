@@ -135,6 +135,9 @@ pub fn plan(mount: Mount, name: Str) -> Plan fails Refusal {
   from = max(pass.start, mount.now)
 
   var ahead = copy mount, gaps = Gaps.starting_at(from), legs = List<Leg>()
+
+  // The leg that the dish is waiting to begin, which counts only if it comes to follow the pass.
+  var awaited: Leg? = none
   while ahead.now < pass.end() {
     invariant mount.now <= ahead.now <= pass.end() and after(mount, ahead.now - mount.now) == ahead
     invariant predicts(gaps, mount, from, max(from, ahead.now))
@@ -153,14 +156,21 @@ pub fn plan(mount: Mount, name: Str) -> Plan fails Refusal {
           or not can_follow(pass, first.time - pass.start, course.limit))
     }
 
-    if ahead.course is some(course)
-        and course.pass.name == pass.name
-        and legs.last()?.time != course.leg.time {
+    if ahead.course is some(course) and course.pass.name == pass.name {
       // An unwind that's over isn't part of what's to come, so the plan begins where it led.
-      legs.push(Leg { ..course.leg, kind: if course.is_unwinding { :unwind } else { :begin } })
+      leg = Leg { ..course.leg, kind: if course.is_unwinding { :unwind } else { :begin } }
+      if ahead.follows(pass) {
+        if awaited is some(first) { legs.push(first) }
+        if legs.last()?.time != leg.time { legs.push(leg) }
+        awaited = none
+      } else {
+        awaited = leg
+      }
+    } else {
+      awaited = none
     }
 
-    if ahead.now >= from { gaps.record(link.outage(ahead)) }
+    if ahead.now >= from { gaps.record(link.outage_for(ahead, pass)) }
     ahead.tick()
   }
 

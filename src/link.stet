@@ -3,11 +3,11 @@ import ./angle { degree }
 import ./beam
 import ./dish { Dish }
 import ./mount { Mount }
-import ./pass { Direction }
+import ./pass { Direction, Pass }
 import ./skyline { Skyline, Sweep, is_below }
 
-// Why there is no link.
-pub type Outage = no_pass | wind | skyline | unwinding | slewing
+// Why there is no link. Only a plan gives `busy`.
+pub type Outage = no_pass | wind | skyline | busy | unwinding | slewing
 
 // Whether any bearing that's crossed in a second is hidden at the lowest elevation reached in it.
 spec fn is_hidden(skyline: Skyline, from: Direction, to: Direction) -> Bool {
@@ -38,19 +38,16 @@ pub fn outage(mount: Mount) -> Outage? {
     == every pass in mount.schedule.passes { not (pass.start <= mount.now < pass.end()) }
   claim every pass in mount.schedule.passes {
     at = mount.now - pass.start
-    if 0 <= at < pass.path.size - 1 {
+    if mount.follows(pass) {
       result == first_reason(mount, mount.next_dish(), pass.path[at], pass.path[at + 1])
     }
   }
 
-  satellite = mount.satellite() else return :no_pass
+  if mount.schedule.started_by(mount.now).is_empty() { return :no_pass }
   if mount.must_stow() { return :wind }
 
-  satellite_sweep = Sweep.between(
-    (satellite.now.bearing, satellite.now.elevation),
-    (satellite.next.bearing, satellite.next.elevation),
-  )
-  if mount.skyline.blocks(satellite_sweep) { return :skyline }
+  satellite = mount.followed()?.satellite(mount.now) else panic("a pass that's up has the dish")
+  if mount.skyline.hides(satellite) { return :skyline }
 
   (dish, next) = (mount.dish, mount.next_dish())
   if not (beam.holds(dish, satellite.now) and beam.holds(next, satellite.next)) {
@@ -60,6 +57,17 @@ pub fn outage(mount: Mount) -> Outage? {
   // A dish that lags a little can still face a shed that the satellite has cleared.
   dish_sweep = Sweep.between((dish.twist, dish.elevation), (next.twist, next.elevation))
   if mount.skyline.blocks(dish_sweep) { :skyline } else { none }
+}
+
+// Returns why there's no link with one pass, which is under way.
+pub fn outage_for(mount: Mount, pass: Pass) -> Outage? {
+  if mount.follows(pass) { return outage(mount) }
+  if mount.must_stow() { return :wind }
+  if is_behind_skyline(mount, pass) { :skyline } else { :busy }
+}
+
+fn is_behind_skyline(mount: Mount, pass: Pass) -> Bool {
+  pass.satellite(mount.now) is some(satellite) and mount.skyline.hides(satellite)
 }
 
 spec fn is_between(value: Int, a: Int, b: Int) -> Bool { a <= value <= b or b <= value <= a }
@@ -86,7 +94,7 @@ pub fn is_transmitting(mount: Mount) -> Bool {
 
 // Returns none between passes.
 pub fn pointing_error(mount: Mount) -> Int? {
-  beam.pointing_error(mount.dish, (try mount.satellite()).now)
+  beam.pointing_error(mount.dish, (try mount.reported()?.satellite(mount.now)).now)
 }
 
 // Returns none if there is no link.

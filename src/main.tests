@@ -604,8 +604,50 @@ test "a connection is closed after an hour's silence, and not before" with scena
   })
 }
 
+test "among equals the dish keeps its pass, and else takes the last to set" with scenarios {
+  with_server(() => {
+    send([
+      "pass a priority=5 100,10,30 300,30,30",
+      "pass b priority=5 150,60,30 400,60,30",
+      "pass c priority=5 200,90,30 500,90,30",
+    ])
+    expect ask("timeline 0 600")
+      == "follow a 100 300 200\nfollow c 300 500 190\nok stretches=2 covered=390"
+    expect ask("plan b") == "gap 150 400 busy\nok unwinds=0 gaps=1 lost=250 covered=0"
+  })
+}
+
+test "of passes that rise together, the dish waits for the one that it would follow"
+    with scenarios {
+  with_server(() => {
+    send(["pass d priority=5 100,10,30 200,10,30", "pass c priority=5 100,20,30 300,20,30"])
+    send(["pass b priority=5 100,30,30 300,30,30", "pass a priority=5 100,40,30 250,40,30"])
+    expect status("mode pass") == "mode=preparing pass=d"
+    send(["pass top priority=6 100,50,30 110,50,30"])
+    expect status("pass") == "pass=top"
+    send(["cancel top"])
+    expect status("pass") == "pass=b"
+
+    // The wait for d was given up, so it has no begin.
+    expect ask("plan d") == "gap 100 200 busy\nok unwinds=0 gaps=1 lost=100 covered=0"
+  })
+}
+
+test "a stow reports on the first pass listed, and the highest gets the dish after it"
+    with scenarios {
+  with_server(() => {
+    send([low, "pass high priority=9 350,220,30 600,220,30"])
+    advance(150)
+    send(["wind 70", "wind 0"])
+    expect ask("timeline 150 600") == "follow high 450 600 129\nok stretches=1 covered=129"
+    expect ask("gaps 150 600") == "gap 150 450 wind\ngap 450 471 slewing\nok gaps=2 lost=321"
+    advance(220)
+    expect status("mode pass pointing_error") == "mode=stowed pass=low pointing_error=60.000"
+  })
+}
+
 // Compares each reply with the model's, and the status and the timeline after it.
-fn compare_with_model(seed: u64) {
+fn compare_with_model(seed: u64, has_priorities: Bool) {
   var rng = random.new(seed)
   var mount = callers.some_mount(edit rng)
   settings: List<Text> = [
@@ -621,7 +663,7 @@ fn compare_with_model(seed: u64) {
 
   scenarios.run(main, settings: settings, () => {
     for _ in 0..callers.run_size {
-      exchange = callers.some_exchange(edit rng, edit mount)
+      exchange = callers.some_exchange(edit rng, edit mount, has_priorities)
       reply = ask(exchange.request)
       brief = if reply.words().list() is ["error", code, ..] { "error {code}" } else { reply }
       expect (exchange.request, brief) == (exchange.request, exchange.reply)
@@ -634,10 +676,18 @@ fn compare_with_model(seed: u64) {
 }
 
 test "every reply agrees with a plain model of the mount" (seed: u64) with scenarios {
-  compare_with_model(seed)
+  compare_with_model(seed, has_priorities: false)
 }
 
 test "every reply agrees with the model in runs that are known to reach the rare cases"
     with scenarios {
-  compare_with_model(u64(each(0..callers.known_seeds)))
+  compare_with_model(u64(each(0..callers.known_seeds)), has_priorities: false)
+}
+
+test "with priorities, every reply agrees with the model" (seed: u64) with scenarios {
+  compare_with_model(seed, has_priorities: true)
+}
+
+test "with priorities, every reply agrees with the model in the known runs" with scenarios {
+  compare_with_model(u64(each(0..callers.known_seeds)), has_priorities: true)
 }

@@ -88,13 +88,37 @@ pub fn Model.tick(edit self) {
   @choose_way()
 }
 
+fn Flight.rank(self) -> Int { @priority else 100 }
+
+fn Model.holder(self) -> read Flight? { @flights.first_where(flight => @way?.name == flight.name) }
+
+fn Model.followed(self) -> read Flight? {
+  flight = try @holder()
+  if flight.start <= @now { flight } else { none }
+}
+
+// The highest priority, then the one that the dish has, then the last to set, then the first by
+// name.
+fn Model.best_of(self, flights: [Flight]) -> Flight? {
+  top = try flights.map(it => it.rank()).max()
+  equals = flights.filter(it => it.rank() == top)
+  if equals.first_where(it => @way?.name == it.name) is some(kept) { return kept }
+  try equals.min_by(it => (-it.end(), it.name[..]))
+}
+
+fn Model.entitled(self) -> Flight? {
+  next = try @flights.map(it => it.start).min()
+  @best_of(@flights.filter(it => it.start <= @now))
+    else @best_of(@flights.filter(it => it.start == next))
+}
+
 fn Model.choose_way(edit self) {
   if @is_stowing() or @flights.is_empty() {
     @way = none
     return
   }
 
-  flight = @flights[0]
+  flight = @entitled() else panic("there are flights")
   time = max(@now + 1, flight.start)
   rest = flight.spots[time - flight.start..]
   is_unwinding = @way?.name == flight.name
@@ -119,7 +143,8 @@ fn Model.choose_way(edit self) {
 fn Model.target(self) -> Spot {
   if @is_stowing() { return Spot { bearing: @dish.bearing, elevation: up } }
   way = @way else return @dish
-  spot = @flights[0].spots[max(@now + 1 - @flights[0].start, 0)]
+  flight = @holder() else panic("a way is for a flight")
+  spot = flight.spots[max(@now + 1 - flight.start, 0)]
   Spot { bearing: spot.bearing + way.offset, elevation: spot.elevation }
 }
 
@@ -132,9 +157,12 @@ fn Model.moved_dish(self) -> Spot {
 }
 
 // Where the satellite is at each end of the coming second.
-fn Model.satellite(self) -> (Spot, Spot)? {
-  flight = try @flights.first_where(it => it.start <= @now < it.end())
+fn Model.satellite(self, flight: Flight) -> (Spot, Spot) {
   (flight.spots[@now - flight.start], flight.spots[@now + 1 - flight.start])
+}
+
+fn Model.hides(self, flight: Flight, second: Int) -> Bool {
+  @is_hidden(flight.spots[second - flight.start], flight.spots[second + 1 - flight.start])
 }
 
 fn Model.is_hidden(self, a: Spot, b: Spot) -> Bool {
@@ -164,8 +192,9 @@ fn angle_between(a: Spot, b: Spot) -> Int {
 }
 
 fn Model.outage(self) -> Text? {
-  (now, next) = @satellite() else return "no_pass"
+  if @under_way(@now).is_empty() { return "no_pass" }
   if @is_stowing() { return "wind" }
+  (now, next) = @satellite(@followed() else panic("a flight that's under way is followed"))
   if @is_hidden(now, next) { return "skyline" }
   if max(angle_between(@dish, now), angle_between(@moved_dish(), next)) > 1000 {
     return if @way?.is_unwinding == true { "unwinding" } else { "slewing" }
@@ -174,18 +203,30 @@ fn Model.outage(self) -> Text? {
   if @is_hidden(@dish, @moved_dish()) { "skyline" } else { none }
 }
 
+fn Model.outage_for(self, flight: Flight) -> Text? {
+  if @followed()?.name == flight.name { return @outage() }
+  if @is_stowing() { "wind" } else if @hides(flight, @now) { "skyline" } else { "busy" }
+}
+
 fn Model.mode(self) -> Text {
   if @is_stowing() {
     return if @dish.elevation == up { "stowed" } else { "stowing" }
   }
 
-  if @flights.is_empty() { return "idle" }
-  if @satellite() is none { return "preparing" }
+  if @way is none { return "idle" }
+  if @followed() is none { return "preparing" }
   if @way?.is_unwinding == true { "unwinding" } else { "tracking" }
 }
 
 pub fn Model.status(self) -> Text {
-  error = @satellite().map(ends => angle_between(@dish, ends.0))
+  named: read Flight? = if @is_stowing() { @flights.first() } else { @holder() }
+  measured = if @is_stowing() and named is some(first) and first.start <= @now {
+    named
+  } else {
+    @followed()
+  }
+
+  error = measured.map(flight => angle_between(@dish, @satellite(flight).0))
   link = if @outage() is some(reason) {
     "signal=- transmitter=off outage={reason}"
   } else {
@@ -193,7 +234,7 @@ pub fn Model.status(self) -> Text {
     "signal={(15.0 - 3.0 * off * off).to_fixed(1)} transmitter=on outage=-"
   }
 
-  "ok time={@now} mode={@mode()} pass={@flights.first()?.name else "-"}"
+  "ok time={@now} mode={@mode()} pass={named?.name else "-"}"
     + " azimuth={degrees(@dish.bearing.floor_mod(turn))} elevation={degrees(@dish.elevation)}"
     + " twist={degrees(@dish.bearing)} pointing_error={error.map(it => degrees(it)) else "-"}"
     + " {link} wind={@wind}"
@@ -209,10 +250,10 @@ pub fn Model.passes(self) -> Text {
 }
 
 // Returns the rows for the gaps in a span, and how many seconds they lose.
-fn Model.gap_rows(self, from: Int, until: Int) -> (List<Text>, Int) {
+fn Model.gap_rows(self, from: Int, until: Int, outage_of: fn(Model) -> Text?) -> (List<Text>, Int) {
   var ahead = copy self, outages = List<Text?>()
   while ahead.now < until {
-    if ahead.now >= from { outages.push(ahead.outage()) }
+    if ahead.now >= from { outages.push(outage_of(ahead)) }
     ahead.tick()
   }
 
@@ -227,7 +268,7 @@ fn Model.gap_rows(self, from: Int, until: Int) -> (List<Text>, Int) {
 }
 
 pub fn Model.gaps(self, from: Int, until: Int) -> Text {
-  (rows, lost) = @gap_rows(from, until)
+  (rows, lost) = @gap_rows(from, until, then => then.outage())
   "{rows.join("")}ok gaps={rows.size} lost={lost}"
 }
 
@@ -235,7 +276,7 @@ pub fn Model.timeline(self, from: Int, until: Int) -> Text {
   var ahead = copy self, names = List<Text?>(), links = List<Bool>()
   while ahead.now < until {
     if ahead.now >= from {
-      names.push(if ahead.satellite() is none { none } else { ahead.way?.name })
+      names.push(ahead.followed()?.name)
       links.push(ahead.outage() is none)
     }
 
@@ -264,12 +305,18 @@ pub fn Model.plan(self, name: Str) -> Text {
   }
 
   while ahead.now < flight.end() {
-    if ahead.way is some(way) and way.name == name { legs.push_unique(way.row) }
+    before = ahead.way
+    if ahead.followed()?.name == name and before is some(way) { legs.push_unique(way.row) }
     ahead.tick()
+
+    // The way that the dish waited on counts once it follows the flight.
+    if ahead.followed()?.name == name and before is some(way) and way.name == name {
+      legs.push_unique(way.row)
+    }
   }
 
   from = max(flight.start, @now)
-  (rows, lost) = @gap_rows(from, flight.end())
+  (rows, lost) = @gap_rows(from, flight.end(), then => then.outage_for(flight))
   "{legs.join("")}{rows.join("")}ok unwinds={legs.count(leg => leg.starts_with("unwind"))}"
     + " gaps={rows.size} lost={lost} covered={flight.end() - from - lost}"
 }

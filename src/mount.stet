@@ -3,7 +3,8 @@ import ./angle { zenith }
 import ./clock { Time, horizon, last_time }
 import ./course { Course, begins_well, can_follow, continues, is_current, twist_on }
 import ./dish { Dish, Limits }
-import ./pass { Direction, Pass }
+import ./handover
+import ./pass { Pass }
 import ./refusal { Refusal }
 import ./schedule { Schedule, can_book }
 import ./skyline { Skyline }
@@ -11,10 +12,7 @@ import ./wind { Wind, WindSpeed, is_stow_due, is_waiting }
 
 pub type Mode = idle | preparing | tracking | unwinding | stowing | stowed
 
-// A satellite's direction at each end of the coming second.
-pub data Satellite { now: Direction, next: Direction }
-
-// `course` is for the first pass in the schedule, and is dropped while the dish is stowed, so that
+// `course` is for the pass that has the dish, and is dropped while the dish is stowed, so that
 // the rest of that pass is planned afresh. `steer` keeps it so after each change.
 pub type Mount {
   pub readonly now: Time,
@@ -27,7 +25,9 @@ pub type Mount {
   claim if @course is some(course) { course.limit == @dish.limits.twist }
   claim every pass in @schedule.passes { pass.end() > @now }
   claim (@course is none) == (@wind.requires_stow(@now) or @schedule.passes.is_empty())
-  claim if @course is some(course) { is_current(course, @schedule.passes[0], @now) }
+  claim if @course is some(course) {
+    any pass in @schedule.passes { is_current(course, pass, @now) }
+  }
   // A pass keeps its one course until it's interrupted. `advance` is made of ticks.
   claim every method except [advance] { is_steered(@course, old @course, @dish) }
   claim if is_waiting(@wind, @now) { @wind.speed < 50 }
@@ -171,18 +171,20 @@ pub fn Mount.followed(self) -> read Pass? {
   if @now < course.pass.start { none } else { course.pass.value }
 }
 
-// Returns none between passes.
-pub fn Mount.satellite(self) -> Satellite? {
-  pass = try @schedule.passes.first()
-  if @now < pass.start { return none }
-  Satellite { now: pass.path[@now - pass.start], next: pass.path[@now - pass.start + 1] }
+pub fn Mount.follows(self, pass: Pass) -> Bool {
+  @followed() is some(followed) and followed.name == pass.name
+}
+
+// Returns the pass that a status is about.
+pub fn Mount.reported(self) -> read Pass? {
+  if @must_stow() { (try @schedule.passes.first()).value } else { (try @course).pass.value }
 }
 
 pub fn Mount.must_stow(self) -> Bool { @wind.requires_stow(@now) }
 
 pub fn Mount.mode(self) -> Mode {
   // A pass that can be followed without unwinding is followed that way.
-  claim if @schedule.passes.first() is some(pass) and can_follow(pass, 0, @dish.limits.twist) {
+  claim if @course is some(course) and can_follow(course.pass, 0, @dish.limits.twist) {
     result is not :unwinding
   }
 
@@ -202,15 +204,5 @@ pub fn Mount.mode(self) -> Mode {
 
 // This takes fields and not a Mount, since it's what makes the mount's claims true again.
 fn steer(edit course: Course?, schedule: Schedule, wind: Wind, now: Time, dish: Dish) {
-  if wind.requires_stow(now) or schedule.passes.is_empty() {
-    course = none
-    return
-  }
-
-  pass = schedule.passes[0]
-  if edit course is some(kept) and kept.pass.name == pass.name {
-    kept.follow(now, dish)
-  } else {
-    course = Course.new(pass, now, dish)
-  }
+  course = if wind.requires_stow(now) { none } else { handover.decide(schedule, course, now, dish) }
 }

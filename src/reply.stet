@@ -13,7 +13,7 @@ pub fn status(mount: Mount) -> Text {
   fields: List<Text> = [
     "time={mount.now}",
     "mode={mount.mode().name}",
-    "pass={mount.schedule.passes.first()?.name else absent}",
+    "pass={mount.reported()?.name else absent}",
     "azimuth={angle.format(mount.dish.azimuth())}",
     "elevation={angle.format(mount.dish.elevation)}",
     "twist={angle.format(mount.dish.twist)}",

@@ -86,6 +86,11 @@ pub fn Schedule.cancel(edit self, name: Str) fails Refusal {
   _ = @passes.remove(position)
 }
 
+// It's asked about the near future, so it's quicker to search from the front than by halves.
+pub fn Schedule.started_by(self, time: Int) -> [Frozen<Pass>] {
+  @passes[..(@passes.find_where(pass => pass.start > time) else @passes.size)]
+}
+
 pub fn Schedule.drop_ended(edit self, now: Time) {
   // The passes that are left are exactly those that haven't ended.
   claim every pass in @passes { pass.end() > now and (old @passes).has(pass) }

@@ -1,5 +1,6 @@
 // The sheds and hills around the dish.
 import ./angle { Azimuth, Elevation, full_turn }
+import ./pass { Satellite }
 import ./refusal { Refusal }
 
 const max_obstacles = 1000
@@ -53,6 +54,15 @@ pub fn Skyline.blocks(self, sweep: Sweep) -> Bool {
   }
 
   @obstacles.any(obstacle => obstacle.blocks(sweep))
+}
+
+pub fn Skyline.hides(self, satellite: Satellite) -> Bool {
+  @blocks(
+    Sweep.between(
+      (satellite.now.bearing, satellite.now.elevation),
+      (satellite.next.bearing, satellite.next.elevation),
+    )
+  )
 }
 
 fn Obstacle.blocks(self, sweep: Sweep) -> Bool {
