@@ -61,14 +61,15 @@ fn point(time: Int, spot: Spot) -> Text {
 }
 
 fn build(edit rng: Rng, edit model: Model) -> Exchange {
-  model.sheds.clear()
+  var sheds = List<Shed>()
   for _ in 0..rng.below(5) {
     from = rng.below(73) * 5000
     to = (from + one_of(edit rng, [0, 500, 20_000, 150_000])) % 360_500
-    model.sheds.push(Shed { from, to, height: rng.below(19) * 5000 })
+    sheds.push(Shed { from, to, height: rng.below(19) * 5000 })
   }
 
-  words = model.sheds.map(it => "{degrees(it.from)},{degrees(it.to)},{degrees(it.height)}")
+  model.build(sheds)
+  words = sheds.map(it => "{degrees(it.from)},{degrees(it.to)},{degrees(it.height)}")
   Exchange { request: "skyline {words.join(" ")}", reply: "ok" }
 }
 

@@ -1,5 +1,6 @@
 // Where the dish should point as it follows one pass, and when it has to unwind.
 import ./angle { Elevation, full_turn }
+import ./booking { Booking }
 import ./clock { Time }
 import ./dish { Dish, TwistLimit }
 import ./pass { Pass }
@@ -20,10 +21,11 @@ pub spec fn can_follow(pass: Pass, from: Int, limit: Int) -> Bool {
   any winding: Int { fits(pass.path, from, winding, limit) }
 }
 
-// `first` and `aim` are positions in the pass's path: the first that the dish was sent to, and the
-// one that it's heading for now.
+// `rise` is when the pass was to rise as the dish took it up. `first` and `aim` are positions in
+// the pass's path: the first that the dish was sent to, and the one that it's heading for now.
 pub type Course {
   pub readonly pass: Frozen<Pass>,
+  pub readonly rise: Int,
   pub readonly limit: TwistLimit,
   first: Size,
   aim: Size,
@@ -49,9 +51,10 @@ pub type Course {
     and @leg.twist == @pass.path[@leg.time - @pass.start].bearing + @winding * full_turn
   claim (@leg.kind is :begin) == (@leg.time == @pass.start + @first)
 
-// Whether the course is for this pass, and has kept up with the clock.
-pub spec fn is_current(course: Course, pass: Pass, now: Int) -> Bool {
-  course.pass.value == pass and course.aim == max(now + 1 - pass.start, 0)
+// Whether the course has kept up with the clock. The dish heads for where the satellite will be in
+// a second, or else for where it will rise.
+pub spec fn is_current(course: Course, now: Int) -> Bool {
+  course.pass.start + course.aim == max(now + 1, course.rise)
 }
 
 // Whether the course has just begun, the best way around for where the dish is.
@@ -64,6 +67,7 @@ pub spec fn begins_well(course: Course, dish: Dish) -> Bool {
 // Whether the course keeps to its leg, or else was forced to unwind, and goes the best way around.
 pub spec fn continues(course: Course, before: Course, dish: Dish) -> Bool {
   course.pass == before.pass
+    and course.rise == before.rise
     and course.first == before.first
     and course.limit == before.limit
     and if twist_on(before.leg, course.pass, course.aim).abs() <= course.limit {
@@ -76,19 +80,23 @@ pub spec fn continues(course: Course, before: Course, dish: Dish) -> Bool {
     }
 }
 
-// The dish heads for where the satellite will be in a second, or else where it will first appear.
-fn aim_at(pass: Pass, now: Time) -> Size { max(now + 1 - pass.start, 0) }
-
-pub fn Course.new(pass: Frozen<Pass>, now: Time, dish: Dish) -> Course {
+pub fn Course.new(booking: Booking, now: Time, dish: Dish) -> Course {
   // The way around is chosen for all of the pass that's still to come.
-  claim result.first == max(now + 1 - pass.start, 0) and result.pass.path == pass.path
-  claim is_current(result, pass, now) and result.limit == dish.limits.twist
+  claim result.pass == booking.pass and result.rise == booking.rise
+  claim is_current(result, now) and result.limit == dish.limits.twist
   claim begins_well(result, dish)
 
-  aim = aim_at(pass, now)
+  (pass, rise) = (booking.pass, booking.rise)
+  aim = max(now + 1, rise) - pass.start
   chosen = winding.choose(pass.path, aim, dish.limits.twist, dish.twist)
   leg = Leg { kind: :begin, time: pass.start + aim, twist: twist_for(pass.path[aim], chosen) }
-  Course { pass, limit: dish.limits.twist, first: aim, aim, winding: chosen, leg }
+  Course { pass, rise, limit: dish.limits.twist, first: aim, aim, winding: chosen, leg }
+}
+
+// A course is no longer for a pass once a skyline has moved its rising, unless that's all in the
+// past.
+pub fn Course.is_for(self, booking: Booking, now: Int) -> Bool {
+  @pass.name == booking.pass.name and max(@rise, now) == max(booking.rise, now)
 }
 
 pub fn Course.twist(self) -> Int { twist_for(@pass.path[@aim], @winding) }
@@ -105,7 +113,7 @@ pub fn Course.follow(edit self, now: Time, dish: Dish) {
   claim continues(self, old self, dish)
   claim @aim == max(old @aim, now + 1 - @pass.start)
 
-  aim = aim_at(@pass, now)
+  aim = now + 1 - @pass.start
   if aim <= @aim { return }
   if dish.twist == @twist() { @is_unwinding = false }
   if twist_for(@pass.path[aim], @winding).abs() > @limit {

@@ -100,38 +100,44 @@ spec fn comes_true(leg: Leg, mount: Mount, pass: Pass, until: Int) -> Bool {
 }
 
 pub fn plan(mount: Mount, name: Str) -> Plan fails Refusal {
-  claim succeeds == mount.schedule.passes.any(pass => pass.name == name)
+  claim succeeds == mount.schedule.bookings.any(it => it.pass.name == name)
 
   // A pass that can be followed without unwinding is planned that way.
-  claim every pass in mount.schedule.passes {
+  claim every booking in mount.schedule.bookings {
+    pass = booking.pass
     if succeeds and pass.name == name {
       avoids_unwinding(result.legs, pass, mount.dish.limits.twist)
     }
   }
 
   // Each leg is one that the mount will follow, and each unwind is under way or still to come.
-  claim every pass in mount.schedule.passes {
+  claim every booking in mount.schedule.bookings {
+    pass = booking.pass
     if succeeds and pass.name == name {
       every leg in result.legs { comes_true(leg, mount, pass, pass.end()) }
     }
   }
 
   // There's always a way around, unless the dish is stowed until the pass ends.
-  claim every pass in mount.schedule.passes {
+  claim every booking in mount.schedule.bookings {
+    pass = booking.pass
     if succeeds and pass.name == name {
       result.legs.is_empty() == mount.wind.requires_stow(pass.end() - 1)
     }
   }
 
   // Its gaps cover all of the pass that's still to come.
-  claim every pass in mount.schedule.passes {
+  claim every booking in mount.schedule.bookings {
+    pass = booking.pass
     from = max(pass.start, mount.now)
     if succeeds and pass.name == name {
       predicts(result.gaps, mount, from, pass.end()) and result.seconds == pass.end() - from
     }
   }
 
-  pass = mount.schedule.passes.first_where(pass => pass.name == name) else fail Refusal.no_such_pass
+  booking =
+    mount.schedule.bookings.first_where(it => it.pass.name == name) else fail Refusal.no_such_pass
+  pass = booking.pass
   from = max(pass.start, mount.now)
 
   var ahead = copy mount, gaps = Gaps.starting_at(from), legs = List<Leg>()
@@ -142,7 +148,7 @@ pub fn plan(mount: Mount, name: Str) -> Plan fails Refusal {
     invariant mount.now <= ahead.now <= pass.end() and after(mount, ahead.now - mount.now) == ahead
     invariant predicts(gaps, mount, from, max(from, ahead.now))
     invariant ahead.wind == mount.wind and ahead.dish.limits == mount.dish.limits
-    invariant ahead.now == pass.end() or ahead.schedule.passes.has(pass)
+    invariant ahead.now == pass.end() or ahead.schedule.bookings.has(booking)
     invariant avoids_unwinding(legs, pass, mount.dish.limits.twist)
     invariant every leg in legs { comes_true(leg, mount, pass, ahead.now) }
     invariant if ahead.now == pass.end() {

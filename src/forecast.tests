@@ -126,11 +126,11 @@ test "whatever callers do, the mount is safe and does as predicted" (
   for i, step in steps.first_items(20) {
     match step {
       :book(pause, track) => {
-        free_from = mount.schedule.passes.last()?.end() else mount.now
+        free_from = mount.schedule.bookings.last()?.pass.end() else mount.now
         mount.book(track.pass("pass-{i}", free_from + pause - 1))
       }
-      :cancel_next => if mount.schedule.passes.first() is some(next) {
-        mount.cancel(copy next.name)
+      :cancel_next => if mount.schedule.bookings.first() is some(next) {
+        mount.cancel(copy next.pass.name)
       }
       :build(built) => {
         sheds = built

@@ -4,17 +4,10 @@ import ./beam
 import ./dish { Dish }
 import ./mount { Mount }
 import ./pass { Direction, Pass }
-import ./skyline { Skyline, Sweep, is_below }
+import ./skyline { Skyline, Sweep, is_below, is_hidden }
 
 // Why there is no link. Only a plan gives `busy`.
 pub type Outage = no_pass | wind | skyline | busy | unwinding | slewing
-
-// Whether any bearing that's crossed in a second is hidden at the lowest elevation reached in it.
-spec fn is_hidden(skyline: Skyline, from: Direction, to: Direction) -> Bool {
-  any bearing in min(from.bearing, to.bearing)..=max(from.bearing, to.bearing) {
-    is_below(skyline, bearing, min(from.elevation, to.elevation))
-  }
-}
 
 spec fn aim_of(dish: Dish) -> Direction {
   Direction { bearing: dish.twist, elevation: dish.elevation }
@@ -35,22 +28,22 @@ spec fn first_reason(mount: Mount, next_dish: Dish, now: Direction, next: Direct
 // If several reasons apply, it gives one that a faster dish wouldn't cure.
 pub fn outage(mount: Mount) -> Outage? {
   claim (result == :no_pass)
-    == every pass in mount.schedule.passes { not (pass.start <= mount.now < pass.end()) }
-  claim every pass in mount.schedule.passes {
+    == every it in mount.schedule.bookings { not (it.pass.start <= mount.now < it.pass.end()) }
+  claim if mount.followed() is some(pass) {
     at = mount.now - pass.start
-    if mount.follows(pass) {
-      result == first_reason(mount, mount.next_dish(), pass.path[at], pass.path[at + 1])
-    }
+    result == first_reason(mount, mount.next_dish(), pass.path[at], pass.path[at + 1])
   }
 
   if mount.schedule.started_by(mount.now).is_empty() { return :no_pass }
   if mount.must_stow() { return :wind }
 
-  satellite = mount.followed()?.satellite(mount.now) else panic("a pass that's up has the dish")
-  if mount.skyline.hides(satellite) { return :skyline }
+  // If the dish follows no pass then none is up, so every satellite is hidden.
+  pass = mount.followed() else return :skyline
+  if mount.skyline.hides(pass, mount.now) { return :skyline }
 
   (dish, next) = (mount.dish, mount.next_dish())
-  if not (beam.holds(dish, satellite.now) and beam.holds(next, satellite.next)) {
+  if not (beam.holds(dish, pass.direction_at(mount.now))
+      and beam.holds(next, pass.direction_at(mount.now + 1))) {
     return if mount.mode() is :unwinding { :unwinding } else { :slewing }
   }
 
@@ -63,11 +56,7 @@ pub fn outage(mount: Mount) -> Outage? {
 pub fn outage_for(mount: Mount, pass: Pass) -> Outage? {
   if mount.follows(pass) { return outage(mount) }
   if mount.must_stow() { return :wind }
-  if is_behind_skyline(mount, pass) { :skyline } else { :busy }
-}
-
-fn is_behind_skyline(mount: Mount, pass: Pass) -> Bool {
-  pass.satellite(mount.now) is some(satellite) and mount.skyline.hides(satellite)
+  if mount.skyline.hides(pass, mount.now) { :skyline } else { :busy }
 }
 
 spec fn is_between(value: Int, a: Int, b: Int) -> Bool { a <= value <= b or b <= value <= a }
@@ -92,9 +81,11 @@ pub fn is_transmitting(mount: Mount) -> Bool {
   outage(mount) is none
 }
 
-// Returns none between passes.
+// Returns none until the pass rises, or in a stow until it starts.
 pub fn pointing_error(mount: Mount) -> Int? {
-  beam.pointing_error(mount.dish, (try mount.reported()?.satellite(mount.now)).now)
+  pass = try if mount.must_stow() { mount.reported() } else { mount.followed() }
+  if mount.now < pass.start { return none }
+  beam.pointing_error(mount.dish, pass.direction_at(mount.now))
 }
 
 // Returns none if there is no link.

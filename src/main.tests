@@ -646,6 +646,74 @@ test "a stow reports on the first pass listed, and the highest gets the dish aft
   })
 }
 
+test "a pass with a priority gets no dish time before it rises or after it sets" with scenarios {
+  with_server(() => {
+    send(["skyline 0,20,40 50,52,40 80,100,40", "pass hill priority=9 100,0,30 200,100,30"])
+    expect ask("gaps 90 210") == """
+      gap 90 100 no_pass
+      gap 100 121 skyline
+      gap 149 153 skyline
+      gap 179 200 skyline
+      gap 200 210 no_pass
+      ok gaps=5 lost=66
+      """
+
+    fields = "mode pass twist pointing_error outage"
+    advance(120)
+    expect status(fields) == "mode=preparing pass=hill twist=21.000 pointing_error=- outage=skyline"
+    advance(30)
+    expect status(fields)
+      == "mode=tracking pass=hill twist=50.000 pointing_error=0.000 outage=skyline"
+    advance(35)
+    expect status(fields) == "mode=idle pass=- twist=79.000 pointing_error=- outage=skyline"
+
+    // It hasn't set after all, once the skyline is lower.
+    send(["skyline"])
+    expect ask("plan hill").starts_with("begin 186 86.000\n")
+  })
+}
+
+test "a pass that's hidden throughout never gets the dish" with scenarios {
+  with_server(() => {
+    send(["skyline 0,360,40", low])
+    expect status("mode pass") == "mode=idle pass=-"
+    expect ask("plan low") == "gap 100 400 skyline\nok unwinds=0 gaps=1 lost=300 covered=0"
+    expect ask("timeline 0 500") == "ok stretches=0 covered=0"
+  })
+}
+
+test "the way around is chosen from the rising point, for all the rest of the pass" with scenarios {
+  with_server(() => {
+    send(["skyline 80,100,40", "pass a priority=1 100,85,30 200,185,30 300,285,30"])
+    expect ask("plan a")
+      == "begin 116 -259.000\ngap 100 116 skyline\nok unwinds=0 gaps=1 lost=16 covered=184"
+
+    // 170° would last until b sets, but not if the skyline is lowered.
+    send(["reset", "skyline 260,360,40", "pass b priority=1 100,170,30 250,320,30"])
+    advance(150)
+    send(["skyline"])
+    expect ask("plan b") == "begin 100 -190.000\nok unwinds=0 gaps=0 lost=0 covered=100"
+  })
+}
+
+test "the dish decides afresh if a skyline moves the rising that it's waiting for" with scenarios {
+  with_server(() => {
+    send(["pass a priority=5 100,0,30 200,100,30", "pass b priority=5 100,0,30 250,150,30"])
+    send(["skyline 90,100,40"])
+    expect status("pass") == "pass=a"
+    send(["skyline 0,10,40"])
+    expect status("pass") == "pass=b"
+
+    // A rising that's past doesn't matter, unless it's moved into the future.
+    advance(150)
+    send(["skyline 0,20,40"])
+    expect ask("plan b").starts_with("begin 111 11.000\n")
+    send(["skyline 0,120,40"])
+    expect status("mode pass") == "mode=preparing pass=b"
+    expect ask("plan b").starts_with("begin 221 121.000\n")
+  })
+}
+
 // Compares each reply with the model's, and the status and the timeline after it.
 fn compare_with_model(seed: u64, has_priorities: Bool) {
   var rng = random.new(seed)

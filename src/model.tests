@@ -9,10 +9,22 @@ const up = 90_000
 pub data Spot { bearing: Int, elevation: Int }
 pub data Shed { from: Int, to: Int, height: Int }
 
-// `spots` has where the satellite is at each second, from `start` to the end.
-pub data Flight { name: Text, priority: Int?, start: Int, spots: List<Spot> }
+// `spots` has where the satellite is at each second, from `start` to the end. It's up from the
+// first of `clear_seconds` through the last.
+pub data Flight {
+  name: Text,
+  priority: Int?,
+  start: Int,
+  spots: List<Spot>,
+  clear_seconds: List<Int> = [],
+}
 
 pub fn Flight.end(self) -> Int { @start + @spots.size - 1 }
+
+// These are for a flight that's up at some time.
+fn Flight.rise(self) -> Int { @clear_seconds[0] }
+
+fn Flight.set(self) -> Int { @clear_seconds[@clear_seconds.size - 1] + 1 }
 
 // The dish follows the named flight at a twist of its bearing plus `offset`. `row` is for a plan.
 pub data Way { name: Text, offset: Int, row: Text, is_unwinding: Bool }
@@ -55,10 +67,27 @@ pub fn Model.book(edit self, flight: Flight) -> Text {
     if @under_way(second).size == 16 { return "error too_crowded" }
   }
 
-  @flights.push(flight)
+  @flights.push(@surveyed(flight))
   @flights.sort_by(other => (other.start, other.name[..]))
   @choose_way()
   "ok"
+}
+
+fn Model.surveyed(self, flight: Flight) -> Flight {
+  seconds = List.filled_by(flight.end() - flight.start, i => flight.start + i)
+  clear_seconds = seconds.filter(second => flight.priority is none or not @hides(flight, second))
+  Flight { ..flight, clear_seconds }
+}
+
+pub fn Model.build(edit self, sheds: List<Shed>) {
+  before = @holder()?.clear_seconds.first()
+  @sheds = sheds
+  @flights = @flights.map(flight => @surveyed(flight))
+  if before is some(was) and @holder()?.clear_seconds.first() is some(rise) {
+    if rise != was and (was > @now or rise > @now) { @way = none }
+  }
+
+  @choose_way()
 }
 
 pub fn Model.cancel(edit self, name: Str) -> Text {
@@ -94,7 +123,7 @@ fn Model.holder(self) -> read Flight? { @flights.first_where(flight => @way?.nam
 
 fn Model.followed(self) -> read Flight? {
   flight = try @holder()
-  if flight.start <= @now { flight } else { none }
+  if flight.rise() <= @now { flight } else { none }
 }
 
 // The highest priority, then the one that the dish has, then the last to set, then the first by
@@ -103,23 +132,31 @@ fn Model.best_of(self, flights: [Flight]) -> Flight? {
   top = try flights.map(it => it.rank()).max()
   equals = flights.filter(it => it.rank() == top)
   if equals.first_where(it => @way?.name == it.name) is some(kept) { return kept }
-  try equals.min_by(it => (-it.end(), it.name[..]))
+  try equals.min_by(it => (-it.set(), it.name[..]))
+}
+
+// The flights that are up, or have yet to rise.
+fn Model.hopefuls(self) -> List<Flight> {
+  @flights.filter(it => not it.clear_seconds.is_empty() and @now < it.set())
+}
+
+fn Model.first_to_rise(self, flights: [Flight]) -> Flight? {
+  next = try flights.map(it => it.rise()).min()
+  @best_of(flights.filter(it => it.rise() == next))
 }
 
 fn Model.entitled(self) -> Flight? {
-  next = try @flights.map(it => it.start).min()
-  @best_of(@flights.filter(it => it.start <= @now))
-    else @best_of(@flights.filter(it => it.start == next))
+  @best_of(@hopefuls().filter(it => it.rise() <= @now)) else @first_to_rise(@hopefuls())
 }
 
 fn Model.choose_way(edit self) {
-  if @is_stowing() or @flights.is_empty() {
+  if @is_stowing() or @hopefuls().is_empty() {
     @way = none
     return
   }
 
   flight = @entitled() else panic("there are flights")
-  time = max(@now + 1, flight.start)
+  time = max(@now + 1, flight.rise())
   rest = flight.spots[time - flight.start..]
   is_unwinding = @way?.name == flight.name
   if is_unwinding and @target().bearing.abs() <= @limit { return }
@@ -144,7 +181,7 @@ fn Model.target(self) -> Spot {
   if @is_stowing() { return Spot { bearing: @dish.bearing, elevation: up } }
   way = @way else return @dish
   flight = @holder() else panic("a way is for a flight")
-  spot = flight.spots[max(@now + 1 - flight.start, 0)]
+  spot = flight.spots[max(@now + 1, flight.rise()) - flight.start]
   Spot { bearing: spot.bearing + way.offset, elevation: spot.elevation }
 }
 
@@ -194,7 +231,7 @@ fn angle_between(a: Spot, b: Spot) -> Int {
 fn Model.outage(self) -> Text? {
   if @under_way(@now).is_empty() { return "no_pass" }
   if @is_stowing() { return "wind" }
-  (now, next) = @satellite(@followed() else panic("a flight that's under way is followed"))
+  (now, next) = @satellite(@followed() else return "skyline")
   if @is_hidden(now, next) { return "skyline" }
   if max(angle_between(@dish, now), angle_between(@moved_dish(), next)) > 1000 {
     return if @way?.is_unwinding == true { "unwinding" } else { "slewing" }

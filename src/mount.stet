@@ -1,5 +1,6 @@
 // The simulated mount. It moves a second at a time, and only when it's told to.
 import ./angle { zenith }
+import ./booking { Booking, is_timed_by }
 import ./clock { Time, horizon, last_time }
 import ./course { Course, begins_well, can_follow, continues, is_current, twist_on }
 import ./dish { Dish, Limits }
@@ -23,10 +24,14 @@ pub type Mount {
   pub readonly course: Course? = none,
 }
   claim if @course is some(course) { course.limit == @dish.limits.twist }
-  claim every pass in @schedule.passes { pass.end() > @now }
-  claim (@course is none) == (@wind.requires_stow(@now) or @schedule.passes.is_empty())
+  claim every booking in @schedule.bookings { booking.pass.end() > @now }
+  claim every booking in @schedule.bookings { is_timed_by(booking, @skyline) }
+  claim (@course is none)
+    == (@wind.requires_stow(@now) or every it in @schedule.bookings { not it.wants_dish(@now) })
   claim if @course is some(course) {
-    any pass in @schedule.passes { is_current(course, pass, @now) }
+    is_current(course, @now) and any booking in @schedule.bookings {
+      course.pass == booking.pass and course.is_for(booking, @now) and booking.wants_dish(@now)
+    }
   }
   // A pass keeps its one course until it's interrupted. `advance` is made of ticks.
   claim every method except [advance] { is_steered(@course, old @course, @dish) }
@@ -34,14 +39,16 @@ pub type Mount {
   // Nothing but the wind or the clock begins or ends a stow.
   claim every method except [set_wind] { @wind == old @wind }
   claim every method except [set_skyline] { @skyline == old @skyline }
-  claim every method except [book, cancel, tick, advance] { @schedule == old @schedule }
+  claim every method except [book, cancel, set_skyline, tick, advance] {
+    @schedule == old @schedule
+  }
   // The dish moves only as the clock does, so it can't get around its speeds or its limit.
   claim every method except [tick, advance] { @now == old @now and @dish == old @dish }
   claim every method { @dish.limits == old @dish.limits }
 
 spec fn is_steered(course: Course?, before: Course?, dish: Dish) -> Bool {
   now = course else return true
-  if before is some(was) and was.pass.name == now.pass.name {
+  if before is some(was) and was.pass.name == now.pass.name and was.rise == now.rise {
     continues(now, was, dish)
   } else {
     begins_well(now, dish)
@@ -57,16 +64,16 @@ pub fn Mount.new(limits: Limits, now: Time) -> Mount {
 
 pub fn Mount.book(edit self, pass: Frozen<Pass>) fails Refusal {
   claim succeeds == can_book(old @schedule, pass, @now)
-  claim if succeeds { @schedule.passes.has(pass) } else { self == old self }
-  claim every other in old @schedule.passes { @schedule.passes.has(other) }
+  claim if succeeds { @schedule.bookings.any(it => it.pass == pass) } else { self == old self }
+  claim every other in old @schedule.bookings { @schedule.bookings.has(other) }
 
-  @schedule.book(pass, @now)
+  @schedule.book(Frozen.of(Booking.new(pass, @skyline)), @now)
   steer(edit @course, @schedule, @wind, @now, @dish)
 }
 
 pub fn Mount.cancel(edit self, name: Str) fails Refusal {
-  claim succeeds == (old @schedule.passes).any(pass => pass.name == name)
-  claim @schedule.passes == (old @schedule.passes).filter(pass => pass.name != name)
+  claim succeeds == (old @schedule.bookings).any(it => it.pass.name == name)
+  claim @schedule.bookings == (old @schedule.bookings).filter(it => it.pass.name != name)
   claim if fails { self == old self }
 
   @schedule.cancel(name)
@@ -76,7 +83,15 @@ pub fn Mount.cancel(edit self, name: Str) fails Refusal {
 pub fn Mount.set_skyline(edit self, skyline: Frozen<Skyline>) {
   claim @skyline == skyline
 
+  // The same passes stay booked.
+  claim @schedule.bookings.size == old @schedule.bookings.size
+  claim every i in 0..@schedule.bookings.size {
+    @schedule.bookings[i].pass == (old @schedule.bookings)[i].pass
+  }
+
   @skyline = skyline
+  @schedule.retime(skyline)
+  steer(edit @course, @schedule, @wind, @now, @dish)
 }
 
 pub fn Mount.set_wind(edit self, speed: WindSpeed) {
@@ -126,7 +141,7 @@ pub fn Mount.tick(edit self) {
   claim @now == old @now + 1 and @dish == (old self).next_dish()
 
   // No pass is dropped before it ends.
-  claim every pass in old @schedule.passes { pass.end() <= @now or @schedule.passes.has(pass) }
+  claim every it in old @schedule.bookings { it.pass.end() <= @now or @schedule.bookings.has(it) }
 
   @dish = @next_dish()
   @now += 1
@@ -150,7 +165,7 @@ pub fn Mount.next_dish(self) -> Dish {
 
   // Otherwise it heads for the satellite as fast as it can, on the leg that's reported.
   claim if @course is some(course) {
-    at = max(@now + 1 - course.pass.start, 0)
+    at = max(@now + 1, course.rise) - course.pass.start
     (turn, climb) = (@dish.limits.azimuth_speed, @dish.limits.elevation_speed)
     result.twist
         == max(@dish.twist - turn, min(twist_on(course.leg, course.pass, at), @dish.twist + turn))
@@ -165,10 +180,10 @@ pub fn Mount.next_dish(self) -> Dish {
   @dish.turned_toward(course.twist(), course.elevation())
 }
 
-// Returns the pass that has the dish, once it has begun.
+// Returns the pass that has the dish, once it has risen.
 pub fn Mount.followed(self) -> read Pass? {
   course = try @course
-  if @now < course.pass.start { none } else { course.pass.value }
+  if @now < course.rise { none } else { course.pass.value }
 }
 
 pub fn Mount.follows(self, pass: Pass) -> Bool {
@@ -177,7 +192,7 @@ pub fn Mount.follows(self, pass: Pass) -> Bool {
 
 // Returns the pass that a status is about.
 pub fn Mount.reported(self) -> read Pass? {
-  if @must_stow() { (try @schedule.passes.first()).value } else { (try @course).pass.value }
+  if @must_stow() { (try @schedule.bookings.first()).pass.value } else { (try @course).pass.value }
 }
 
 pub fn Mount.must_stow(self) -> Bool { @wind.requires_stow(@now) }
@@ -193,13 +208,7 @@ pub fn Mount.mode(self) -> Mode {
   }
 
   course = @course else return :idle
-  if @now < course.pass.start {
-    :preparing
-  } else if course.is_unwinding {
-    :unwinding
-  } else {
-    :tracking
-  }
+  if @now < course.rise { :preparing } else if course.is_unwinding { :unwinding } else { :tracking }
 }
 
 // This takes fields and not a Mount, since it's what makes the mount's claims true again.

@@ -9,9 +9,6 @@ pub data Point { time: Time, azimuth: Azimuth, elevation: Elevation }
 // A bearing is an azimuth that keeps counting past north, so a path from 350° to 10° ends at 370°.
 pub data Direction { bearing: Int, elevation: Elevation }
 
-// A satellite's direction at each end of a second.
-pub data Satellite { now: Direction, next: Direction }
-
 // The higher, the more a pass matters.
 pub type Priority = Int where 1 <= it <= 9
 
@@ -146,8 +143,4 @@ pub fn Pass.is_under_way(self, second: Int) -> Bool { @start <= second < @end() 
 // A pass without a priority comes before all that have one.
 pub fn Pass.rank(self) -> Int { @priority else 10 }
 
-// Returns none if the pass isn't under way.
-pub fn Pass.satellite(self, second: Time) -> Satellite? {
-  if not @is_under_way(second) { return none }
-  Satellite { now: @path[second - @start], next: @path[second - @start + 1] }
-}
+pub fn Pass.direction_at(self, time: Int) -> Direction { @path[time - @start] }

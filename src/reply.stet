@@ -28,7 +28,8 @@ pub fn status(mount: Mount) -> Text {
 }
 
 pub fn passes(mount: Mount) -> Text {
-  rows = mount.schedule.passes.map(pass => {
+  rows = mount.schedule.bookings.map(booking => {
+    pass = booking.pass
     priority = pass.priority.map(number => " priority={number}") else ""
     "pass {pass.name} {pass.start} {pass.end()}{priority}\n"
   })

@@ -1,26 +1,31 @@
 // The passes that are booked and haven't ended.
+import ./booking { Booking, is_timed_by }
 import ./clock { Time, horizon }
 import ./pass { Pass }
 import ./refusal { Refusal }
+import ./skyline { Skyline }
 
 const max_passes = 10_000
 const max_under_way = 16
 
-// The passes are frozen so that a copy of the schedule is cheap.
-pub type Schedule { pub readonly passes: List<Frozen<Pass>> = [] }
+// The bookings are frozen so that a copy of the schedule is cheap.
+pub type Schedule { pub readonly bookings: List<Frozen<Booking>> = [] }
   // Passes are in order of start, and then of name.
-  claim every later in 0..@passes.size, earlier in 0..later {
-    is_listed_before(@passes[earlier], @passes[later])
+  claim every later in 0..@bookings.size, earlier in 0..later {
+    is_listed_before(@bookings[earlier].pass, @bookings[later].pass)
   }
   // A pass without a priority overlaps nothing.
-  claim every later in 0..@passes.size, earlier in 0..later {
-    @passes[earlier].end() <= @passes[later].start
-      or (@passes[earlier].priority is not none and @passes[later].priority is not none)
+  claim every later in 0..@bookings.size, earlier in 0..later {
+    can_share(@bookings[earlier].pass, @bookings[later].pass)
   }
-  claim every second: Int { @passes.count(pass => pass.is_under_way(second)) <= 16 }
-  claim every later in 0..@passes.size, earlier in 0..later {
-    @passes[earlier].name != @passes[later].name
+  claim every second: Int { @bookings.count(it => it.pass.is_under_way(second)) <= 16 }
+  claim every later in 0..@bookings.size, earlier in 0..later {
+    @bookings[earlier].pass.name != @bookings[later].pass.name
   }
+
+spec fn can_share(a: Pass, b: Pass) -> Bool {
+  a.end() <= b.start or b.end() <= a.start or (a.priority is not none and b.priority is not none)
+}
 
 fn is_listed_before(a: Pass, b: Pass) -> Bool {
   a.start < b.start or (a.start == b.start and a.name < b.name)
@@ -36,41 +41,41 @@ pub fn Schedule.new() -> Schedule { Schedule {} }
 pub spec fn can_book(schedule: Schedule, pass: Pass, now: Int) -> Bool {
   now <= pass.start
     and pass.end() <= now + 14 * 86_400
-    and schedule.passes.size < 10_000
-    and (every other in schedule.passes {
-      other.name != pass.name
-        and (other.end() <= pass.start
-          or pass.end() <= other.start
-          or (other.priority is not none and pass.priority is not none))
+    and schedule.bookings.size < 10_000
+    and (every other in schedule.bookings {
+      other.pass.name != pass.name and can_share(other.pass, pass)
     })
     and every second in pass.start..pass.end() {
-      schedule.passes.count(other => other.is_under_way(second)) < 16
+      schedule.bookings.count(it => it.pass.is_under_way(second)) < 16
     }
 }
 
-pub fn Schedule.book(edit self, pass: Frozen<Pass>, now: Time) fails Refusal {
-  claim succeeds == can_book(old self, pass, now)
-  claim if fails { @passes == old @passes }
+pub fn Schedule.book(edit self, booking: Frozen<Booking>, now: Time) fails Refusal {
+  claim succeeds == can_book(old self, booking.pass, now)
+  claim if fails { @bookings == old @bookings }
 
   // The pass is added, and no other is lost.
   claim if succeeds {
-    any i in 0..@passes.size { @passes[i] == pass and @passes.without(i) == old @passes }
+    any i in 0..@bookings.size {
+      @bookings[i] == booking and @bookings.without(i) == old @bookings
+    }
   }
 
+  pass = booking.pass
   if pass.start < now { fail Refusal.in_the_past }
   if pass.end() > now + horizon { fail Refusal.too_far_ahead }
-  if @passes.any(other => other.name == pass.name) { fail Refusal.name_taken }
-  if @passes.any(other => clash(other, pass)) { fail Refusal.overlap }
+  if @bookings.any(other => other.pass.name == pass.name) { fail Refusal.name_taken }
+  if @bookings.any(other => clash(other.pass, pass)) { fail Refusal.overlap }
   if pass.priority is not none and @is_crowded(pass) { fail Refusal.too_crowded }
-  if @passes.size >= max_passes { fail Refusal.schedule_full }
-  @passes.insert(@passes.count(other => is_listed_before(other, pass)), pass)
+  if @bookings.size >= max_passes { fail Refusal.schedule_full }
+  @bookings.insert(@bookings.count(other => is_listed_before(other.pass, pass)), booking)
 }
 
 // Whether any second of the pass has no room for it.
 fn Schedule.is_crowded(self, pass: Pass) -> Bool {
   var counts = List.filled(pass.end() - pass.start, 0)
-  for other in @passes {
-    for second in max(other.start, pass.start)..min(other.end(), pass.end()) {
+  for other in @bookings {
+    for second in max(other.pass.start, pass.start)..min(other.pass.end(), pass.end()) {
       counts[second - pass.start] += 1
     }
   }
@@ -79,25 +84,37 @@ fn Schedule.is_crowded(self, pass: Pass) -> Bool {
 }
 
 pub fn Schedule.cancel(edit self, name: Str) fails Refusal {
-  claim succeeds == (old @passes).any(pass => pass.name == name)
-  claim @passes == (old @passes).filter(pass => pass.name != name)
+  claim succeeds == (old @bookings).any(it => it.pass.name == name)
+  claim @bookings == (old @bookings).filter(it => it.pass.name != name)
 
-  position = @passes.find_where(pass => pass.name == name) else fail Refusal.no_such_pass
-  _ = @passes.remove(position)
+  position = @bookings.find_where(it => it.pass.name == name) else fail Refusal.no_such_pass
+  _ = @bookings.remove(position)
+}
+
+// Works out afresh when each pass rises and sets.
+pub fn Schedule.retime(edit self, skyline: Skyline) {
+  claim @bookings.size == old @bookings.size
+  claim every i in 0..@bookings.size {
+    @bookings[i].pass == (old @bookings)[i].pass and is_timed_by(@bookings[i], skyline)
+  }
+
+  for edit booking in @bookings {
+    if booking.pass.priority is not none { booking = Frozen.of(Booking.new(booking.pass, skyline)) }
+  }
 }
 
 // It's asked about the near future, so it's quicker to search from the front than by halves.
-pub fn Schedule.started_by(self, time: Int) -> [Frozen<Pass>] {
-  @passes[..(@passes.find_where(pass => pass.start > time) else @passes.size)]
+pub fn Schedule.started_by(self, time: Int) -> [Frozen<Booking>] {
+  @bookings[..(@bookings.find_where(it => it.pass.start > time) else @bookings.size)]
 }
 
 pub fn Schedule.drop_ended(edit self, now: Time) {
   // The passes that are left are exactly those that haven't ended.
-  claim every pass in @passes { pass.end() > now and (old @passes).has(pass) }
-  claim every pass in old @passes { pass.end() <= now or @passes.has(pass) }
+  claim every booking in @bookings { booking.pass.end() > now and (old @bookings).has(booking) }
+  claim every booking in old @bookings { booking.pass.end() <= now or @bookings.has(booking) }
 
   var at = 0
-  while @passes.get(at) is some(pass) and pass.start < now {
-    if pass.end() <= now { _ = @passes.remove(at) } else { at += 1 }
+  while @bookings.get(at) is some(booking) and booking.pass.start < now {
+    if booking.pass.end() <= now { _ = @bookings.remove(at) } else { at += 1 }
   }
 }

@@ -1,6 +1,6 @@
 // The sheds and hills around the dish.
 import ./angle { Azimuth, Elevation, full_turn }
-import ./pass { Satellite }
+import ./pass { Direction, Pass }
 import ./refusal { Refusal }
 
 const max_obstacles = 1000
@@ -36,6 +36,13 @@ pub spec fn is_below(skyline: Skyline, bearing: Int, elevation: Int) -> Bool {
   }
 }
 
+// Whether any bearing that's crossed in a second is hidden at the lowest elevation reached in it.
+pub spec fn is_hidden(skyline: Skyline, from: Direction, to: Direction) -> Bool {
+  any bearing in min(from.bearing, to.bearing)..=max(from.bearing, to.bearing) {
+    is_below(skyline, bearing, min(from.elevation, to.elevation))
+  }
+}
+
 // The patch of sky that something crosses in a second: these bearings, from `lowest` upward.
 pub data Sweep { left: Int, right: Int, lowest: Elevation }
 
@@ -56,13 +63,12 @@ pub fn Skyline.blocks(self, sweep: Sweep) -> Bool {
   @obstacles.any(obstacle => obstacle.blocks(sweep))
 }
 
-pub fn Skyline.hides(self, satellite: Satellite) -> Bool {
-  @blocks(
-    Sweep.between(
-      (satellite.now.bearing, satellite.now.elevation),
-      (satellite.next.bearing, satellite.next.elevation),
-    )
-  )
+// Whether the satellite is hidden in a second in which its pass is under way.
+pub fn Skyline.hides(self, pass: Pass, second: Int) -> Bool {
+  claim result == is_hidden(self, pass.direction_at(second), pass.direction_at(second + 1))
+
+  (from, to) = (pass.direction_at(second), pass.direction_at(second + 1))
+  @blocks(Sweep.between((from.bearing, from.elevation), (to.bearing, to.elevation)))
 }
 
 fn Obstacle.blocks(self, sweep: Sweep) -> Bool {
