@@ -1,9 +1,19 @@
 // A booked pass, and when it's up.
+import ./dish { Dish, TwistLimit }
 import ./pass { Pass }
 import ./skyline { Skyline, is_hidden }
+import ./winding { twist_for }
 
-// The pass is up from `rise` until `set`. They're equal if it never is.
-pub type Booking { pub readonly pass: Frozen<Pass>, pub readonly rise: Int, pub readonly set: Int }
+// The pass is up from `rise` until `set`. They're equal if it never is. `windings` are the ways
+// around that last longest from the rising point, which are kept since finding them takes a walk
+// along the whole path.
+pub type Booking {
+  pub readonly pass: Frozen<Pass>,
+  pub readonly rise: Int,
+  pub readonly set: Int,
+  pub readonly limit: TwistLimit,
+  windings: List<Int>,
+}
   claim @pass.start <= @rise <= @set <= @pass.end()
   // A pass without a priority is up throughout.
   claim if @pass.priority is none { @rise == @pass.start and @set == @pass.end() }
@@ -24,8 +34,8 @@ pub spec fn is_timed_by(booking: Booking, skyline: Skyline) -> Bool {
         and is_in_view(booking.pass, skyline, booking.set - 1)))
 }
 
-pub fn Booking.new(pass: Frozen<Pass>, skyline: Skyline) -> Booking {
-  claim result.pass == pass and is_timed_by(result, skyline)
+pub fn Booking.new(pass: Frozen<Pass>, skyline: Skyline, limit: TwistLimit) -> Booking {
+  claim result.pass == pass and result.limit == limit and is_timed_by(result, skyline)
 
   var rise: Int = pass.start, set = pass.end()
   if pass.priority is not none {
@@ -33,8 +43,16 @@ pub fn Booking.new(pass: Frozen<Pass>, skyline: Skyline) -> Booking {
     while rise < set and skyline.hides(pass, set - 1) { set -= 1 }
   }
 
-  Booking { pass, rise, set }
+  windings = winding.longest_lasting(pass.path, rise - pass.start, limit)
+  Booking { pass, rise, set, limit, windings }
 }
 
 // Whether the pass is up, or has yet to rise.
 pub fn Booking.wants_dish(self, now: Int) -> Bool { max(@rise, now) < @set }
+
+// Returns how many seconds the dish needs to be at the rising point, the way that it would choose.
+pub fn Booking.slew_from(self, dish: Dish) -> Int {
+  point = @pass.direction_at(@rise)
+  nearest = winding.nearest(@windings, point, dish.twist)
+  dish.slew_to(twist_for(point, nearest), point.elevation)
+}

@@ -144,4 +144,6 @@ test "with priorities, the known seeds reach passes that share the dish" {
   for part in [" busy\n", "stretches=4", "unwinds=1", "mode=unwinding", "mode=stowed", "overlap"] {
     expect replies.contains(part)
   }
+
+  expect replies.contains("outage=handover") and replies.contains(" handover\n")
 }

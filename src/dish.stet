@@ -36,12 +36,27 @@ pub fn Dish.turned_toward(self, twist: Int, elevation: Elevation) -> Dish {
   }
 }
 
+// Returns how many seconds of turning it takes to be exactly at a position.
+pub fn Dish.slew_to(self, twist: Int, elevation: Elevation) -> Int {
+  max(
+    (twist - @twist).abs().ceil_div(@limits.azimuth_speed),
+    (elevation - @elevation).abs().ceil_div(@limits.elevation_speed),
+  )
+}
+
+// No position within the limit takes longer to reach than this.
+pub fn Dish.longest_slew(self) -> Int {
+  max((2 * @limits.twist).ceil_div(@limits.azimuth_speed), zenith.ceil_div(@limits.elevation_speed))
+}
+
 fn approach(from: Int, to: Int, speed: Speed) -> Int {
   if from < to { min(from + speed, to) } else { max(from - speed, to) }
 }
 
 test "each axis turns at its own speed, and stops on its target" {
   var dish = Dish.new(Limits { twist: half_turn, azimuth_speed: 6000, elevation_speed: 3000 })
+  expect dish.slew_to(-12_000, 84_000) == 2 and dish.slew_to(0, zenith) == 0
+  expect dish.slew_to(-12_001, 84_000) == 3 and dish.slew_to(-12_000, 83_999) == 3
   dish = dish.turned_toward(-10_000, 80_000)
   expect (dish.twist, dish.azimuth(), dish.elevation) == (-6000, 354_000, 87_000)
   dish = dish.turned_toward(-10_000, 88_000)

@@ -92,7 +92,7 @@ spec fn avoids_unwinding(legs: [Leg], pass: Pass, limit: Int) -> Bool {
 spec fn comes_true(leg: Leg, mount: Mount, pass: Pass, until: Int) -> Bool {
   any second in mount.now..until {
     after(mount, second - mount.now) is some(then)
-      and then.course is some(course)
+      and then.duty.course is some(course)
       and course.pass.name == pass.name
       and (course.leg.time, course.leg.twist) == (leg.time, leg.twist)
       and course.is_unwinding == (leg.kind is :unwind)
@@ -156,13 +156,13 @@ pub fn plan(mount: Mount, name: Str) -> Plan fails Refusal {
     }
 
     invariant if ahead.now < pass.end() and legs.first() is some(first) {
-      ahead.course is some(course)
+      ahead.duty.course is some(course)
         and course.pass == pass
         and (course.leg.time == first.time
           or not can_follow(pass, first.time - pass.start, course.limit))
     }
 
-    if ahead.course is some(course) and course.pass.name == pass.name {
+    if ahead.duty.course is some(course) and course.pass.name == pass.name {
       // An unwind that's over isn't part of what's to come, so the plan begins where it led.
       leg = Leg { ..course.leg, kind: if course.is_unwinding { :unwind } else { :begin } }
       if ahead.follows(pass) {

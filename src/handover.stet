@@ -5,18 +5,31 @@ import ./course { Course }
 import ./dish { Dish }
 import ./schedule { Schedule }
 
-// Returns the course for the pass that should have the dish. `held` is the one that it's on.
-pub fn decide(schedule: Schedule, held: Course?, now: Time, dish: Dish) -> Course? {
-  course_for(try first_in_line(schedule, held, now), held, now, dish)
+// `course` is for the pass that has the dish. That pass `was_called` if the dish left another early
+// for it, and then it counts as up for as long as it keeps the dish.
+pub data Duty { course: Course? = none, was_called: Bool = false }
+
+// Returns what the dish should do in the coming second. `held` is what it has been doing.
+pub fn decide(schedule: Schedule, held: Duty, now: Time, dish: Dish) -> Duty {
+  var booking = first_in_line(schedule, held, now) else return Duty {}
+  var was_called = held.was_called and held.is_for(booking, now)
+
+  // Turning to a pass that calls can make the dish late for a still higher one.
+  loop {
+    course = course_for(booking, held, now, dish)
+    booking = first_caller(schedule, course, held, now, dish)
+      else return Duty { course, was_called }
+    was_called = true
+  }
 }
 
-fn has_dish(booking: Booking, held: Course?, now: Time) -> Bool {
-  held is some(course) and course.is_for(booking, now)
+fn Duty.is_for(self, booking: Booking, now: Time) -> Bool {
+  @course is some(course) and course.is_for(booking, now)
 }
 
 // A pass that gets the dish, or gets it back, has its way around chosen afresh.
-fn course_for(booking: Booking, held: Course?, now: Time, dish: Dish) -> Course {
-  if held is some(course) and course.is_for(booking, now) {
+fn course_for(booking: Booking, held: Duty, now: Time, dish: Dish) -> Course {
+  if held.course is some(course) and course.is_for(booking, now) {
     var kept = copy course
     kept.follow(now, dish)
     kept
@@ -26,22 +39,59 @@ fn course_for(booking: Booking, held: Course?, now: Time, dish: Dish) -> Course 
 }
 
 // Of the passes that are up, or else of the next to rise, returns the one that comes first.
-fn first_in_line(schedule: Schedule, held: Course?, now: Time) -> read Booking? {
-  var best: read Booking? = none
+fn first_in_line(schedule: Schedule, held: Duty, now: Time) -> Frozen<Booking>? {
+  // A pass that starts after this doesn't count as up.
+  up_by = if held.was_called and held.course is some(course) { max(course.rise, now) } else { now }
+  var best: Frozen<Booking>? = none
   for booking in schedule.bookings {
     if best is some(other) {
-      if booking.pass.start > max(other.rise, now) { break }
-      if place(other, held, now) < place(booking, held, now) { continue }
+      if booking.pass.start > max(other.rise, up_by) { break }
+      if place_in_line(other, held, now) < place_in_line(booking, held, now) { continue }
     }
 
-    if booking.wants_dish(now) { best = booking.value }
+    if booking.wants_dish(now) { best = booking }
   }
 
   best
 }
 
-// The least of these comes first.
-fn place(booking: Booking, held: Course?, now: Time) -> (Int, Int, Bool, Int, Str) {
-  pass = booking.pass
-  (max(booking.rise, now), -pass.rank(), not has_dish(booking, held, now), -booking.set, pass.name)
+// Of the higher passes that a second on this course would make the dish late for, returns the one
+// that comes first.
+fn first_caller(
+  schedule: Schedule,
+  course: Course,
+  held: Duty,
+  now: Time,
+  dish: Dish,
+) -> Frozen<Booking>? {
+  next = dish.turned_toward(course.twist(), course.elevation())
+  var best: Frozen<Booking>? = none
+  for booking in schedule.started_by(now + dish.longest_slew()) {
+    is_calling = booking.pass.rank() > course.pass.rank()
+      and booking.wants_dish(now)
+      and now + 1 + booking.slew_from(next) > booking.rise
+    if not is_calling { continue }
+    if best is some(other)
+        and place_as_caller(other, held, now) < place_as_caller(booking, held, now) {
+      continue
+    }
+
+    best = booking
+  }
+
+  best
+}
+
+// In each of these orders, the least comes first.
+fn place_in_line(booking: Booking, held: Duty, now: Time) -> (Int, Int, (Bool, Int, Str)) {
+  up_from = if held.was_called and held.is_for(booking, now) { now } else { max(booking.rise, now) }
+  (up_from, -booking.pass.rank(), place_among_equals(booking, held, now))
+}
+
+fn place_as_caller(booking: Booking, held: Duty, now: Time) -> (Int, Int, (Bool, Int, Str)) {
+  (-booking.pass.rank(), booking.rise, place_among_equals(booking, held, now))
+}
+
+fn place_among_equals(booking: Booking, held: Duty, now: Time) -> (Bool, Int, Str) {
+  (not held.is_for(booking, now), -booking.set, booking.pass.name)
 }

@@ -6,8 +6,8 @@ import ./mount { Mount }
 import ./pass { Direction, Pass }
 import ./skyline { Skyline, Sweep, is_below, is_hidden }
 
-// Why there is no link. Only a plan gives `busy`.
-pub type Outage = no_pass | wind | skyline | busy | unwinding | slewing
+// Why there is no link. A plan gives `busy`, and never `handover`.
+pub type Outage = no_pass | wind | skyline | handover | busy | unwinding | slewing
 
 spec fn aim_of(dish: Dish) -> Direction {
   Direction { bearing: dish.twist, elevation: dish.elevation }
@@ -19,7 +19,11 @@ spec fn first_reason(mount: Mount, next_dish: Dish, now: Direction, next: Direct
   if is_hidden(mount.skyline, now, next) { return :skyline }
   if beam.pointing_error(mount.dish, now) > degree
       or beam.pointing_error(next_dish, next) > degree {
-    return if mount.course is some(course) and course.is_unwinding { :unwinding } else { :slewing }
+    return if mount.duty.course is some(course) and course.is_unwinding {
+      :unwinding
+    } else {
+      :slewing
+    }
   }
 
   if is_hidden(mount.skyline, aim_of(mount.dish), aim_of(next_dish)) { :skyline } else { none }
@@ -34,11 +38,15 @@ pub fn outage(mount: Mount) -> Outage? {
     result == first_reason(mount, mount.next_dish(), pass.path[at], pass.path[at + 1])
   }
 
-  if mount.schedule.started_by(mount.now).is_empty() { return :no_pass }
+  under_way = mount.schedule.started_by(mount.now)
+  if under_way.is_empty() { return :no_pass }
   if mount.must_stow() { return :wind }
 
-  // If the dish follows no pass then none is up, so every satellite is hidden.
-  pass = mount.followed() else return :skyline
+  pass = mount.followed() else {
+    is_any_in_view = under_way.any(it => not mount.skyline.hides(it.pass, mount.now))
+    return if is_any_in_view { :handover } else { :skyline }
+  }
+
   if mount.skyline.hides(pass, mount.now) { return :skyline }
 
   (dish, next) = (mount.dish, mount.next_dish())

@@ -714,6 +714,155 @@ test "the dish decides afresh if a skyline moves the rising that it's waiting fo
   })
 }
 
+test "the dish leaves a pass early to be on time for a higher one, and goes back" with scenarios {
+  with_server(() => {
+    send([low, high])
+    expect ask("timeline 0 500") == """
+      follow low 100 179 79
+      follow high 200 260 60
+      follow low 260 400 120
+      ok stretches=3 covered=259
+      """
+
+    expect ask("gaps 100 400") == "gap 179 200 handover\ngap 260 280 slewing\nok gaps=2 lost=41"
+    expect ask("plan low") == """
+      begin 100 90.000
+      begin 261 106.100
+      gap 179 260 busy
+      gap 260 280 slewing
+      ok unwinds=0 gaps=2 lost=101 covered=199
+      """
+
+    expect ask("plan high") == "begin 200 220.000\nok unwinds=0 gaps=0 lost=0 covered=60"
+  })
+}
+
+test "a handover is given up as soon as its pass is canceled" with scenarios {
+  with_server(() => {
+    send([low, high])
+    advance(190)
+    expect ask("status")
+      == "ok time=190 mode=preparing pass=high azimuth=163.900 elevation=30.000 twist=163.900"
+        + " pointing_error=- signal=- transmitter=off outage=handover wind=0"
+    send(["cancel high"])
+    expect ask("plan low")
+      == "begin 191 99.100\ngap 190 201 slewing\nok unwinds=0 gaps=1 lost=11 covered=199"
+  })
+}
+
+test "a higher pass keeps the dish behind a pole, but not at its hidden ends" with scenarios {
+  with_server(() => {
+    send([
+      "skyline 0,20,40 50,52,40 80,100,40",
+      "pass hill priority=9 100,0,30 200,100,30",
+      "pass open priority=1 50,120,30 300,120,30",
+    ])
+    expect ask("timeline 0 400") == """
+      follow open 50 104 54
+      follow hill 121 179 54
+      follow open 179 300 114
+      ok stretches=3 covered=222
+      """
+
+    expect ask("plan hill") == """
+      begin 121 21.000
+      gap 100 121 skyline
+      gap 149 153 skyline
+      gap 179 200 skyline
+      ok unwinds=0 gaps=3 lost=46 covered=54
+      """
+
+    send(["skyline"])
+    expect ask("timeline 0 400") == """
+      follow open 50 80 30
+      follow hill 100 200 100
+      follow open 200 300 96
+      ok stretches=3 covered=226
+      """
+  })
+}
+
+test "each handover chooses its way around by the cables, and from where the dish is"
+    with scenarios {
+  with_server(() => {
+    send(["pass a priority=1 100,170,30 400,320,30", "pass b priority=2 200,100,30 260,100,30"])
+    expect ask("plan b") == "begin 200 -260.000\nok unwinds=0 gaps=0 lost=0 covered=60"
+    expect ask("plan a") == """
+      begin 100 -190.000
+      begin 261 -109.500
+      gap 181 260 busy
+      gap 260 288 slewing
+      ok unwinds=0 gaps=2 lost=107 covered=193
+      """
+  })
+}
+
+test "the dish leaves early for a pass without a priority" with scenarios {
+  with_server(() => {
+    send([low, "pass fixed 400,0,30 500,0,30"])
+    expect ask("timeline 0 600")
+      == "follow low 100 380 280\nfollow fixed 400 500 100\nok stretches=2 covered=380"
+  })
+}
+
+test "the dish leaves at once for a higher pass that it's too late for" with scenarios {
+  with_server(() => {
+    send([low])
+    advance(150)
+    send(["pass rush priority=2 155,215,30 200,215,30"])
+    expect status("mode pass outage") == "mode=preparing pass=rush outage=handover"
+    expect ask("plan rush")
+      == "begin 155 215.000\ngap 155 170 slewing\nok unwinds=0 gaps=1 lost=15 covered=30"
+  })
+}
+
+test "the dish leaves its wait for a pass, which then has no begin" with scenarios {
+  with_server(() => {
+    send(["pass brief priority=1 100,0,30 105,0,30", "pass far priority=2 110,120,30 200,120,30"])
+    advance(89)
+    expect status("pass outage") == "pass=brief outage=no_pass"
+    expect ask("plan brief") == "gap 100 105 busy\nok unwinds=0 gaps=1 lost=5 covered=0"
+    advance(1)
+    expect status("pass outage") == "pass=far outage=no_pass"
+  })
+}
+
+test "turning to one pass never makes the dish late for a still higher one" with scenarios {
+  with_server(() => {
+    // At 190 only mid calls, but one second toward it would leave top out of reach.
+    send([
+      "pass base priority=1 100,0,30 300,0,30",
+      "pass mid priority=2 200,60,30 300,60,30",
+      "pass top priority=3 201,300,30 250,300,30",
+    ])
+    advance(190)
+    expect status("pass twist") == "pass=top twist=0.000"
+    expect ask("plan top") == "begin 201 -60.000\nok unwinds=0 gaps=0 lost=0 covered=49"
+  })
+}
+
+test "a pass that the dish left early for keeps it from an equal that rises sooner" with scenarios {
+  with_server(() => {
+    send(["pass near 200,0,30 205,0,30", "pass far 210,120,30 300,120,30"])
+    expect ask("timeline 0 400")
+      == "follow near 200 205 5\nfollow far 210 300 75\nok stretches=2 covered=80"
+    send(["pass base priority=1 100,0,30 200,0,30"])
+    expect ask("timeline 0 400")
+      == "follow base 100 190 90\nfollow far 210 300 90\nok stretches=2 covered=180"
+  })
+}
+
+test "a pass no longer counts as up once a skyline moves its rising" with scenarios {
+  with_server(() => {
+    send([low, high])
+    advance(185)
+    send(["skyline 300,310,40"])
+    expect status("pass") == "pass=high"
+    send(["skyline 220,224,40"])
+    expect status("pass") == "pass=low"
+  })
+}
+
 // Compares each reply with the model's, and the status and the timeline after it.
 fn compare_with_model(seed: u64, has_priorities: Bool) {
   var rng = random.new(seed)

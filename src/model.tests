@@ -40,6 +40,7 @@ pub data Model {
   wind: Int = 0,
   calm_seconds_needed: Int = 0,
   way: Way? = none,
+  called: Text? = none,  // The flight that the dish left another early for.
 }
 
 pub fn degrees(angle: Int) -> Text {
@@ -84,7 +85,7 @@ pub fn Model.build(edit self, sheds: List<Shed>) {
   @sheds = sheds
   @flights = @flights.map(flight => @surveyed(flight))
   if before is some(was) and @holder()?.clear_seconds.first() is some(rise) {
-    if rise != was and (was > @now or rise > @now) { @way = none }
+    if rise != was and (was > @now or rise > @now) { @let_go() }
   }
 
   @choose_way()
@@ -146,23 +147,53 @@ fn Model.first_to_rise(self, flights: [Flight]) -> Flight? {
 }
 
 fn Model.entitled(self) -> Flight? {
-  @best_of(@hopefuls().filter(it => it.rise() <= @now)) else @first_to_rise(@hopefuls())
+  @best_of(@hopefuls().filter(it => it.rise() <= @now or @called == it.name))
+    else @first_to_rise(@hopefuls())
+}
+
+fn Model.let_go(edit self) {
+  @way = none
+  @called = none
 }
 
 fn Model.choose_way(edit self) {
-  if @is_stowing() or @hopefuls().is_empty() {
-    @way = none
-    return
+  if @is_stowing() or @hopefuls().is_empty() { return @let_go() }
+  var flight = @entitled() else panic("there are flights")
+  var is_called = @called == flight.name
+  while @caller_over(flight) is some(caller) {
+    flight = caller
+    is_called = true
   }
 
-  flight = @entitled() else panic("there are flights")
-  time = max(@now + 1, flight.rise())
-  rest = flight.spots[time - flight.start..]
-  is_unwinding = @way?.name == flight.name
-  if is_unwinding and @target().bearing.abs() <= @limit { return }
+  @way = @way_for(flight)
+  @called = if is_called { flight.name } else { none }
+}
 
-  // The longest lasting, then the nearest, then the furthest counterclockwise.
-  offset = List
+// The flight that the dish would leave this one early for.
+fn Model.caller_over(self, flight: Flight) -> Flight? {
+  var trial = copy self
+  trial.way = @way_for(flight)
+  trial.dish = trial.moved_dish()
+  trial.now += 1
+  trial.way = none
+  callers = @hopefuls().filter(it => it.rank() > flight.rank() and not trial.can_meet(it))
+  top = try callers.map(it => it.rank()).max()
+  @first_to_rise(callers.filter(it => it.rank() == top))
+}
+
+// Turns a copy of the dish to the flight's rising point, to see whether it's there as it rises.
+fn Model.can_meet(self, flight: Flight) -> Bool {
+  spot = flight.spots[flight.rise() - flight.start]
+  point = Spot { ..spot, bearing: spot.bearing + @best_offset(flight, flight.rise()) }
+  var dish = @dish
+  for _ in @now..flight.rise() { dish = @turned(dish, point) }
+  dish == point
+}
+
+// The longest lasting, then the nearest, then the furthest counterclockwise.
+fn Model.best_offset(self, flight: Flight, time: Int) -> Int {
+  rest = flight.spots[time - flight.start..]
+  List
       .filled_by(41, i => (i - 20) * turn)
       .min_by(
         it => (
@@ -172,9 +203,17 @@ fn Model.choose_way(edit self) {
         )
       )
     else panic("there are offsets")
+}
+
+fn Model.way_for(self, flight: Flight) -> Way {
+  is_unwinding = @way?.name == flight.name
+  if is_unwinding and @target().bearing.abs() <= @limit and @way is some(way) { return way }
+
+  time = max(@now + 1, flight.rise())
+  offset = @best_offset(flight, time)
   kind = if is_unwinding { "unwind" } else { "begin" }
-  row = "{kind} {time} {degrees(rest[0].bearing + offset)}\n"
-  @way = Way { name: flight.name, offset, row, is_unwinding }
+  row = "{kind} {time} {degrees(flight.spots[time - flight.start].bearing + offset)}\n"
+  Way { name: flight.name, offset, row, is_unwinding }
 }
 
 fn Model.target(self) -> Spot {
@@ -185,13 +224,15 @@ fn Model.target(self) -> Spot {
   Spot { bearing: spot.bearing + way.offset, elevation: spot.elevation }
 }
 
-fn Model.moved_dish(self) -> Spot {
-  (across, upward) = (@target().bearing - @dish.bearing, @target().elevation - @dish.elevation)
+fn Model.turned(self, dish: Spot, target: Spot) -> Spot {
+  (across, upward) = (target.bearing - dish.bearing, target.elevation - dish.elevation)
   Spot {
-    bearing: @dish.bearing + across.sign() * min(across.abs(), @azimuth_speed),
-    elevation: @dish.elevation + upward.sign() * min(upward.abs(), @elevation_speed),
+    bearing: dish.bearing + across.sign() * min(across.abs(), @azimuth_speed),
+    elevation: dish.elevation + upward.sign() * min(upward.abs(), @elevation_speed),
   }
 }
+
+fn Model.moved_dish(self) -> Spot { @turned(@dish, @target()) }
 
 // Where the satellite is at each end of the coming second.
 fn Model.satellite(self, flight: Flight) -> (Spot, Spot) {
@@ -231,7 +272,10 @@ fn angle_between(a: Spot, b: Spot) -> Int {
 fn Model.outage(self) -> Text? {
   if @under_way(@now).is_empty() { return "no_pass" }
   if @is_stowing() { return "wind" }
-  (now, next) = @satellite(@followed() else return "skyline")
+  (now, next) = @satellite(@followed() else {
+    return if @under_way(@now).all(it => @hides(it, @now)) { "skyline" } else { "handover" }
+  })
+
   if @is_hidden(now, next) { return "skyline" }
   if max(angle_between(@dish, now), angle_between(@moved_dish(), next)) > 1000 {
     return if @way?.is_unwinding == true { "unwinding" } else { "slewing" }

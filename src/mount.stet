@@ -4,7 +4,7 @@ import ./booking { Booking, is_timed_by }
 import ./clock { Time, horizon, last_time }
 import ./course { Course, begins_well, can_follow, continues, is_current, twist_on }
 import ./dish { Dish, Limits }
-import ./handover
+import ./handover { Duty }
 import ./pass { Pass }
 import ./refusal { Refusal }
 import ./schedule { Schedule, can_book }
@@ -13,28 +13,28 @@ import ./wind { Wind, WindSpeed, is_stow_due, is_waiting }
 
 pub type Mode = idle | preparing | tracking | unwinding | stowing | stowed
 
-// `course` is for the pass that has the dish, and is dropped while the dish is stowed, so that
-// the rest of that pass is planned afresh. `steer` keeps it so after each change.
+// `duty` is dropped while the dish is stowed, so that it's decided afresh. `steer` keeps it up to
+// date after each change.
 pub type Mount {
   pub readonly now: Time,
   pub readonly dish: Dish,
   pub readonly schedule: Schedule = Schedule.new(),
   pub readonly skyline: Frozen<Skyline> = Frozen.of(Skyline.flat()),
   pub readonly wind: Wind = Wind.calm(),
-  pub readonly course: Course? = none,
+  pub readonly duty: Duty = Duty {},
 }
-  claim if @course is some(course) { course.limit == @dish.limits.twist }
+  claim if @duty.course is some(course) { course.limit == @dish.limits.twist }
   claim every booking in @schedule.bookings { booking.pass.end() > @now }
   claim every booking in @schedule.bookings { is_timed_by(booking, @skyline) }
-  claim (@course is none)
+  claim (@duty.course is none)
     == (@wind.requires_stow(@now) or every it in @schedule.bookings { not it.wants_dish(@now) })
-  claim if @course is some(course) {
+  claim if @duty.course is some(course) {
     is_current(course, @now) and any booking in @schedule.bookings {
       course.pass == booking.pass and course.is_for(booking, @now) and booking.wants_dish(@now)
     }
   }
   // A pass keeps its one course until it's interrupted. `advance` is made of ticks.
-  claim every method except [advance] { is_steered(@course, old @course, @dish) }
+  claim every method except [advance] { is_steered(@duty.course, old @duty.course, @dish) }
   claim if is_waiting(@wind, @now) { @wind.speed < 50 }
   // Nothing but the wind or the clock begins or ends a stow.
   claim every method except [set_wind] { @wind == old @wind }
@@ -67,8 +67,8 @@ pub fn Mount.book(edit self, pass: Frozen<Pass>) fails Refusal {
   claim if succeeds { @schedule.bookings.any(it => it.pass == pass) } else { self == old self }
   claim every other in old @schedule.bookings { @schedule.bookings.has(other) }
 
-  @schedule.book(Frozen.of(Booking.new(pass, @skyline)), @now)
-  steer(edit @course, @schedule, @wind, @now, @dish)
+  @schedule.book(Frozen.of(Booking.new(pass, @skyline, @dish.limits.twist)), @now)
+  steer(edit @duty, @schedule, @wind, @now, @dish)
 }
 
 pub fn Mount.cancel(edit self, name: Str) fails Refusal {
@@ -77,7 +77,7 @@ pub fn Mount.cancel(edit self, name: Str) fails Refusal {
   claim if fails { self == old self }
 
   @schedule.cancel(name)
-  steer(edit @course, @schedule, @wind, @now, @dish)
+  steer(edit @duty, @schedule, @wind, @now, @dish)
 }
 
 pub fn Mount.set_skyline(edit self, skyline: Frozen<Skyline>) {
@@ -91,7 +91,7 @@ pub fn Mount.set_skyline(edit self, skyline: Frozen<Skyline>) {
 
   @skyline = skyline
   @schedule.retime(skyline)
-  steer(edit @course, @schedule, @wind, @now, @dish)
+  steer(edit @duty, @schedule, @wind, @now, @dish)
 }
 
 pub fn Mount.set_wind(edit self, speed: WindSpeed) {
@@ -105,7 +105,7 @@ pub fn Mount.set_wind(edit self, speed: WindSpeed) {
   }
 
   @wind.set_speed(speed, @now)
-  steer(edit @course, @schedule, @wind, @now, @dish)
+  steer(edit @duty, @schedule, @wind, @now, @dish)
 }
 
 // Only claims call this, as they can't call `tick`. To a proof, it's none if `tick` doesn't return.
@@ -146,7 +146,7 @@ pub fn Mount.tick(edit self) {
   @dish = @next_dish()
   @now += 1
   @schedule.drop_ended(@now)
-  steer(edit @course, @schedule, @wind, @now, @dish)
+  steer(edit @duty, @schedule, @wind, @now, @dish)
 }
 
 // Returns the dish as it will be in a second.
@@ -164,7 +164,7 @@ pub fn Mount.next_dish(self) -> Dish {
   }
 
   // Otherwise it heads for the satellite as fast as it can, on the leg that's reported.
-  claim if @course is some(course) {
+  claim if @duty.course is some(course) {
     at = max(@now + 1, course.rise) - course.pass.start
     (turn, climb) = (@dish.limits.azimuth_speed, @dish.limits.elevation_speed)
     result.twist
@@ -176,13 +176,13 @@ pub fn Mount.next_dish(self) -> Dish {
   }
 
   if @must_stow() { return @dish.turned_toward(@dish.twist, zenith) }
-  course = @course else return @dish
+  course = @duty.course else return @dish
   @dish.turned_toward(course.twist(), course.elevation())
 }
 
 // Returns the pass that has the dish, once it has risen.
 pub fn Mount.followed(self) -> read Pass? {
-  course = try @course
+  course = try @duty.course
   if @now < course.rise { none } else { course.pass.value }
 }
 
@@ -192,14 +192,18 @@ pub fn Mount.follows(self, pass: Pass) -> Bool {
 
 // Returns the pass that a status is about.
 pub fn Mount.reported(self) -> read Pass? {
-  if @must_stow() { (try @schedule.bookings.first()).pass.value } else { (try @course).pass.value }
+  if @must_stow() {
+    (try @schedule.bookings.first()).pass.value
+  } else {
+    (try @duty.course).pass.value
+  }
 }
 
 pub fn Mount.must_stow(self) -> Bool { @wind.requires_stow(@now) }
 
 pub fn Mount.mode(self) -> Mode {
   // A pass that can be followed without unwinding is followed that way.
-  claim if @course is some(course) and can_follow(course.pass, 0, @dish.limits.twist) {
+  claim if @duty.course is some(course) and can_follow(course.pass, 0, @dish.limits.twist) {
     result is not :unwinding
   }
 
@@ -207,11 +211,11 @@ pub fn Mount.mode(self) -> Mode {
     return if @dish.elevation == zenith { :stowed } else { :stowing }
   }
 
-  course = @course else return :idle
+  course = @duty.course else return :idle
   if @now < course.rise { :preparing } else if course.is_unwinding { :unwinding } else { :tracking }
 }
 
 // This takes fields and not a Mount, since it's what makes the mount's claims true again.
-fn steer(edit course: Course?, schedule: Schedule, wind: Wind, now: Time, dish: Dish) {
-  course = if wind.requires_stow(now) { none } else { handover.decide(schedule, course, now, dish) }
+fn steer(edit duty: Duty, schedule: Schedule, wind: Wind, now: Time, dish: Dish) {
+  duty = if wind.requires_stow(now) { Duty {} } else { handover.decide(schedule, duty, now, dish) }
 }

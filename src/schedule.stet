@@ -99,7 +99,9 @@ pub fn Schedule.retime(edit self, skyline: Skyline) {
   }
 
   for edit booking in @bookings {
-    if booking.pass.priority is not none { booking = Frozen.of(Booking.new(booking.pass, skyline)) }
+    if booking.pass.priority is not none {
+      booking = Frozen.of(Booking.new(booking.pass, skyline, booking.limit))
+    }
   }
 }
 

@@ -64,20 +64,30 @@ pub fn choose(path: [Direction], from: Size, limit: TwistLimit, twist: Int) -> I
 
   claim is_best(path, from, result, limit, twist)
 
+  nearest(longest_lasting(path, from, limit), path[from], twist)
+}
+
+// Returns the first of the windings that face the direction nearest to the twist.
+pub fn nearest(windings: [Int], direction: Direction, twist: Int) -> Int {
+  windings.min_by(it => (twist_for(direction, it) - twist).abs())
+    else panic("some winding faces each direction")
+}
+
+// Returns the windings that can follow the path furthest from `path[from]`, counterclockwise first.
+pub fn longest_lasting(path: [Direction], from: Size, limit: TwistLimit) -> List<Int> {
+  require from < path.size
+
   lowest = (-limit - path[from].bearing).ceil_div(full_turn)
   highest = (limit - path[from].bearing).floor_div(full_turn)
-  var best = lowest, best_reach = reach(path, from, lowest, limit)
+  var best: List<Int> = [lowest], best_reach = reach(path, from, lowest, limit)
   for winding in lowest + 1..highest + 1 {
-    invariant best_reach == first_beyond(path, from, best, limit)
-    invariant every other in lowest..winding { is_no_worse(path, from, best, other, limit, twist) }
-
     this_reach = reach(path, from, winding, limit)
-    is_nearer =
-      (twist_for(path[from], winding) - twist).abs() < (twist_for(path[from], best) - twist).abs()
-    if this_reach > best_reach or (this_reach == best_reach and is_nearer) {
-      best = winding
+    if this_reach > best_reach {
+      best.clear()
       best_reach = this_reach
     }
+
+    if this_reach == best_reach { best.push(winding) }
   }
 
   best
