@@ -1,24 +1,26 @@
 // Decides which pass has the dish.
 import ./booking { Booking }
-import ./clock { Time }
+import ./clock { Time, last_time }
 import ./course { Course }
 import ./dish { Dish }
 import ./schedule { Schedule }
 
 // `course` is for the pass that has the dish. That pass `was_called` if the dish left another early
-// for it, and then it counts as up for as long as it keeps the dish.
-pub data Duty { course: Course? = none, was_called: Bool = false }
+// for it, and then it counts as up for as long as it keeps the dish. If only the clock moves, the
+// decision is sure to stand before `review_at`, so most seconds needn't look at the schedule.
+pub data Duty { course: Course? = none, was_called: Bool = false, review_at: Int = 0 }
 
 // Returns what the dish should do in the coming second. `held` is what it has been doing.
 pub fn decide(schedule: Schedule, held: Duty, now: Time, dish: Dish) -> Duty {
-  var booking = first_in_line(schedule, held, now) else return Duty {}
+  var booking = first_in_line(schedule, held, now) else return Duty { review_at: last_time }
   var was_called = held.was_called and held.is_for(booking, now)
 
   // Turning to a pass that calls can make the dish late for a still higher one.
   loop {
     course = course_for(booking, held, now, dish)
-    booking = first_caller(schedule, course, held, now, dish)
-      else return Duty { course, was_called }
+    duty = Duty { course, was_called, review_at: next_review(schedule, booking, now, dish) }
+    if duty.review_at > now { return duty }
+    booking = first_caller(schedule, course, held, now, dish) else return duty
     was_called = true
   }
 }
@@ -80,6 +82,25 @@ fn first_caller(
   }
 
   best
+}
+
+// Returns the earliest that the pass could lose the dish, by setting or to a higher one that calls.
+fn next_review(schedule: Schedule, holder: Booking, now: Time, dish: Dish) -> Int {
+  var review_at = holder.set
+  if holder.pass.priority is none { return review_at }
+
+  // The time that the dish has to spare for a pass falls by at most two each second: one for the
+  // clock, and one for turning the wrong way.
+  longest_slew = dish.longest_slew()
+  for booking in schedule.bookings {
+    if booking.pass.start - now - longest_slew >= 2 * (review_at - now) { break }
+    if booking.pass.rank() > holder.pass.rank() and booking.wants_dish(now) {
+      to_spare = booking.rise - now - booking.slew_from(dish)
+      review_at = min(review_at, now + to_spare.floor_div(2))
+    }
+  }
+
+  review_at
 }
 
 // In each of these orders, the least comes first.

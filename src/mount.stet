@@ -146,7 +146,11 @@ pub fn Mount.tick(edit self) {
   @dish = @next_dish()
   @now += 1
   @schedule.drop_ended(@now)
-  steer(edit @duty, @schedule, @wind, @now, @dish)
+  if @now >= @duty.review_at {
+    steer(edit @duty, @schedule, @wind, @now, @dish)
+  } else if edit @duty.course is some(course) {
+    course.follow(@now, @dish)
+  }
 }
 
 // Returns the dish as it will be in a second.

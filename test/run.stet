@@ -47,6 +47,22 @@ fn try_most_passes(client: net.Conn) {
   ask(client, "passes", "ok passes=0")
 }
 
+// Sixteen passes are under way at most times, and every ninth has the highest priority.
+fn try_most_overlapping_passes(client: net.Conn) {
+  ask(client, "reset")
+  for i in 0..10_000 {
+    ask(client, "pass p{i} priority={1 + i % 9} {i * 120},0,90 {i * 120 + 1920},0,90")
+  }
+
+  ask(client, "pass extra priority=1 600000,0,20 600001,0,20", "error too_crowded")
+  ask(client, "passes", "ok passes=10000")
+  ask(client, "plan p9999", "ok unwinds=0 gaps=1 lost=1800 covered=120")
+  ask(client, "gaps 1100000 {1_100_000 + day}", "ok gaps=0 lost=0")
+  ask(client, "timeline 1080000 {1_080_000 + day}", "ok stretches=81 covered={day}")
+  ask(client, "advance {two_weeks}", "ok time={two_weeks}")
+  ask(client, "passes", "ok passes=0")
+}
+
 // Each pass lasts a day and circles 240 times, in a request of nearly 1 MiB.
 fn try_longest_passes(client: net.Conn) {
   ask(client, "reset")
@@ -107,16 +123,24 @@ fn try_bad_options(program: Str, port: net.Port) {
   }
 }
 
+fn start(program: Str, port: net.Port, options: List<Text>) -> exec.Child {
+  command = exec.any_program(program, ["--listen", "127.0.0.1:{port}"] + options)
+  :started(server) = exec.start(command, exec.Start { output: :pipe, error: :inherit })
+    else panic("the server didn't start")
+  if Exec.stream(server, :output)?.next() is none { panic("the server didn't start") }
+  server
+}
+
+fn stop(take server: exec.Child) {
+  if exec.stop(server, :term, 10s) is not :exited(0) { panic("the server didn't stop cleanly") }
+}
+
 fn main() {
   program = Env.get("PROGRAM") else panic("PROGRAM isn't set")
   port = settings.port("PORT") else panic("PORT isn't set")
   try_bad_options(program, port)
 
-  command = exec.any_program(program, ["--listen", "127.0.0.1:{port}"])
-  :started(server) = exec.start(command, exec.Start { output: :pipe, error: :inherit })
-    else panic("the server didn't start")
-  if Exec.stream(server, :output)?.next() is none { panic("the server didn't start") }
-
+  server = start(program, port, [])
   try_many_clients(port)
   client = net.connect("127.0.0.1", port)
   try_most_passes(client)
@@ -125,6 +149,10 @@ fn main() {
   try_requests_sent_together(client)
   ask(client, "status{" ".repeat((1 << 20) - 6)}")
   ask(client, "status{" ".repeat((1 << 20) - 5)}", "error line_too_long")
+  stop(server)
 
-  if exec.stop(server, :term, 10s) is not :exited(0) { panic("the server didn't stop cleanly") }
+  // So slow a dish has to look two weeks ahead for the passes that it could be late for.
+  slow = start(program, port, ["--azimuth-speed", "0.001", "--twist-limit", "720"])
+  try_most_overlapping_passes(net.connect("127.0.0.1", port))
+  stop(slow)
 }
