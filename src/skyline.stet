@@ -8,17 +8,44 @@ const max_obstacles = 1000
 // Hides whatever is lower than `height`, clockwise from `from` to `to`. Both edges are included.
 pub data Obstacle { from: Azimuth, to: Azimuth, height: Elevation }
 
-// Obstacles may overlap, and be in any order.
-pub type Skyline { pub readonly obstacles: List<Obstacle> }
+// A part of the horizon, which runs from the part before it through the azimuth `last`. `tallest`
+// is the position of its tallest obstacle.
+data Section { last: Int, tallest: Size? }
 
-pub fn Skyline.flat() -> Skyline { Skyline { obstacles: [] } }
+// Obstacles may overlap, and be in any order. `outline` runs clockwise from north.
+pub type Skyline { pub readonly obstacles: List<Obstacle>, outline: List<Section> }
+
+pub fn Skyline.flat() -> Skyline { Skyline { obstacles: [], outline: [] } }
 
 pub fn Skyline.new(obstacles: [Obstacle]) -> Skyline fails Refusal {
   claim succeeds == (obstacles.size <= 1000)
   claim if succeeds { result.obstacles == obstacles }
 
   if obstacles.size > max_obstacles { fail Refusal.too_many_obstacles }
-  Skyline { obstacles: copy obstacles }
+  Skyline { obstacles: copy obstacles, outline: outline_of(obstacles) }
+}
+
+// Cuts the horizon at each obstacle's edges.
+fn outline_of(obstacles: [Obstacle]) -> List<Section> {
+  var ends = List<Int>()
+  for obstacle in obstacles {
+    ends.push((obstacle.from - 1).floor_mod(full_turn))
+    ends.push(obstacle.to.floor_mod(full_turn))
+  }
+
+  ends.sort()
+  ends.dedup()
+  ends.map(last => {
+    var tallest: Size? = none, height: Elevation = 0
+    for position, obstacle in obstacles {
+      if obstacle.blocks(Sweep { left: last, right: last, lowest: height }) {
+        tallest = position
+        height = obstacle.height
+      }
+    }
+
+    Section { last, tallest }
+  })
 }
 
 spec fn spans(obstacle: Obstacle, azimuth: Int) -> Bool {
@@ -60,7 +87,26 @@ pub fn Skyline.blocks(self, sweep: Sweep) -> Bool {
     any bearing in sweep.left..=sweep.right { is_below(self, bearing, sweep.lowest) }
   }
 
-  @obstacles.any(obstacle => obstacle.blocks(sweep))
+  // The outline is only a shortcut, so the transmitter's silence doesn't depend on it.
+  @outline_blocks(sweep) or @obstacles.any(obstacle => obstacle.blocks(sweep))
+}
+
+// Tries just the tallest obstacle of each section that's crossed. Finding when thousands of passes
+// rise means looking at millions of hidden seconds, which is too many to try every obstacle for.
+fn Skyline.outline_blocks(self, sweep: Sweep) -> Bool {
+  claim if result {
+    any obstacle in @obstacles { obstacle.blocks(sweep) }
+  }
+
+  left = sweep.left.floor_mod(full_turn)
+  first = @outline.partition_point(section => section.last < left)
+  for step in 0..@outline.size {
+    section = @outline[(first + step) % @outline.size]
+    if section.tallest is some(position) and @obstacles[position].blocks(sweep) { return true }
+    if (section.last - left).floor_mod(full_turn) >= sweep.right - sweep.left { break }
+  }
+
+  false
 }
 
 // Whether the satellite is hidden in a second in which its pass is under way.

@@ -42,3 +42,23 @@ test "a skyline has at most 1000 obstacles" {
   expect Skyline.new(List.filled(1000, shed)).obstacles.size == 1000
   expect Skyline.new(List.filled(1001, shed)) fails :too_many_obstacles
 }
+
+// These are in steps of 30°, give or take the least angle, so that edges often meet.
+type Step = Int where 0 <= it <= 12
+type Nudge = Int where -1 <= it <= 1
+type Height = Int where 0 <= it <= 3
+
+test "the outline finds an obstacle whenever one blocks the sweep" (
+  sheds: List<(Step, Step, Height)>,
+  from: Step,
+  nudge: Nudge,
+  width: Height,
+  lowest: Height,
+) {
+  step = 30 * degree
+  skyline = Skyline.new(sheds.first_items(8)
+    .map(it => Obstacle { from: it.0 * step, to: it.1 * step, height: it.2 * step }))
+  left = from * step + nudge + each(-full_turn, 0)
+  sweep = Sweep { left, right: left + width * step, lowest: lowest * step }
+  expect skyline.outline_blocks(sweep) == skyline.obstacles.any(it => it.blocks(sweep))
+}

@@ -77,6 +77,23 @@ fn try_longest_passes(client: net.Conn) {
   ask(client, "advance {two_weeks}", "ok time={two_weeks}")
 }
 
+// Sixteen passes are under way for two weeks, and the largest skyline hides all of them.
+fn try_most_hidden_seconds(client: net.Conn) {
+  ask(client, "reset")
+  for i in 0..14 * 16 {
+    points =
+      List.filled_by(day / 100 + 1, step => "{i / 16 * day + 100 * step},{100 * step % 360},10")
+    ask(client, "pass p{i} priority={1 + i % 9} {points.join(" ")}")
+  }
+
+  fence = List.filled_by(1000, i => "{i * 36 / 100},{i * 36 / 100 + 1},{20 + i % 7}")
+  ask(client, "skyline {fence.join(" ")}")
+  ask(client, "gaps {two_weeks - day} {two_weeks}", "ok gaps=1 lost={day}")
+  ask(client, "timeline {two_weeks - day} {two_weeks}", "ok stretches=0 covered=0")
+  ask(client, "skyline")
+  ask(client, "timeline {two_weeks - day} {two_weeks}", "ok stretches=1 ")
+}
+
 // The satellite steps behind a mast and out again, which makes a gap every three seconds.
 fn try_many_gaps(client: net.Conn) {
   ask(client, "reset")
@@ -145,6 +162,7 @@ fn main() {
   client = net.connect("127.0.0.1", port)
   try_most_passes(client)
   try_longest_passes(client)
+  try_most_hidden_seconds(client)
   try_many_gaps(client)
   try_requests_sent_together(client)
   ask(client, "status{" ".repeat((1 << 20) - 6)}")
