@@ -5,8 +5,7 @@ import ./skyline { Skyline, is_hidden }
 import ./winding { twist_for }
 
 // The pass is up from `rise` until `set`. They're equal if it never is. `windings` are the ways
-// around that last longest from the rising point, which are kept since finding them takes a walk
-// along the whole path.
+// around that last longest from the rising point, which are kept since they're slow to find.
 pub type Booking {
   pub readonly pass: Frozen<Pass>,
   pub readonly rise: Int,
@@ -43,7 +42,7 @@ pub fn Booking.new(pass: Frozen<Pass>, skyline: Skyline, limit: TwistLimit) -> B
     while rise < set and skyline.hides(pass, set - 1) { set -= 1 }
   }
 
-  windings = winding.longest_lasting(pass.path, rise - pass.start, limit)
+  windings = winding.longest_lasting(pass, rise - pass.start, limit)
   Booking { pass, rise, set, limit, windings }
 }
 

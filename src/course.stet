@@ -88,7 +88,7 @@ pub fn Course.new(booking: Booking, now: Time, dish: Dish) -> Course {
 
   (pass, rise) = (booking.pass, booking.rise)
   aim = max(now + 1, rise) - pass.start
-  chosen = winding.choose(pass.path, aim, dish.limits.twist, dish.twist)
+  chosen = winding.choose(pass, aim, dish.limits.twist, dish.twist)
   leg = Leg { kind: :begin, time: pass.start + aim, twist: twist_for(pass.path[aim], chosen) }
   Course { pass, rise, limit: dish.limits.twist, first: aim, aim, winding: chosen, leg }
 }
@@ -117,7 +117,7 @@ pub fn Course.follow(edit self, now: Time, dish: Dish) {
   if aim <= @aim { return }
   if dish.twist == @twist() { @is_unwinding = false }
   if twist_for(@pass.path[aim], @winding).abs() > @limit {
-    @winding = winding.choose(@pass.path, aim, @limit, dish.twist)
+    @winding = winding.choose(@pass, aim, @limit, dish.twist)
     @leg = Leg {
       kind: :unwind,
       time: @pass.start + aim,

@@ -12,16 +12,30 @@ pub data Direction { bearing: Int, elevation: Elevation }
 // The higher, the more a pass matters.
 pub type Priority = Int where 1 <= it <= 9
 
-// `path` has the satellite's direction at each whole second, from the start to the end.
+// The least and the greatest bearing in one block of a path.
+pub data Extent { least: Int, greatest: Int }
+
+pub const block_size = 256
+
+// `path` has the satellite's direction at each whole second, from the start to the end. `extents`
+// has one for each whole block of it.
 pub type Pass {
   pub readonly name: Text,
   pub readonly priority: Priority?,
   pub readonly start: Time,
   pub readonly path: List<Direction>,
+  pub readonly extents: List<Extent>,
 }
   claim @path.size >= 2
+  claim are_extents_of(@extents, @path)
   // A jump at north would make a pass seem to need unwinding, or hide that it does.
   claim never_jumps(@path)
+
+spec fn are_extents_of(extents: [Extent], path: [Direction]) -> Bool {
+  extents.size * block_size <= path.size and every i in 0..extents.size * block_size {
+    extents[i / block_size].least <= path[i].bearing <= extents[i / block_size].greatest
+  }
+}
 
 spec fn never_jumps(path: [Direction]) -> Bool {
   every i in 1..path.size {
@@ -80,7 +94,24 @@ pub fn Pass.new(name: Str, points: [Point], priority: Priority? = none) -> Pass 
 
   start = points[0].time
   if points[points.size - 1].time - start > day { fail Refusal.longer_than_a_day }
-  Pass { name, priority, start, path: path_through(points) }
+  path = path_through(points)
+  Pass { name, priority, start, extents: extents_of(path), path }
+}
+
+fn extents_of(path: [Direction]) -> List<Extent> {
+  claim are_extents_of(result, path)
+
+  List.filled_by(path.size / block_size, block => extent_of(path, block * block_size))
+}
+
+fn extent_of(path: [Direction], from: Size) -> Extent {
+  var least = path[from].bearing, greatest = path[from].bearing
+  for i in from..from + block_size {
+    least = min(least, path[i].bearing)
+    greatest = max(greatest, path[i].bearing)
+  }
+
+  Extent { least, greatest }
 }
 
 // Joins the points with steady motion, the shorter way around.

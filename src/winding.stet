@@ -4,7 +4,7 @@
 // that number of turns, and the dish has to unwind whenever it changes to another.
 import ./angle { full_turn }
 import ./dish { TwistLimit }
-import ./pass { Direction }
+import ./pass { Direction, Pass, block_size }
 
 pub fn twist_for(direction: Direction, winding: Int) -> Int {
   direction.bearing + winding * full_turn
@@ -55,16 +55,16 @@ spec fn is_no_worse(
 
 // Returns the winding that can follow the path furthest from `path[from]`, which leaves the fewest
 // unwinds. Of those that tie, it's the one nearest to the dish's present twist.
-pub fn choose(path: [Direction], from: Size, limit: TwistLimit, twist: Int) -> Int {
-  require from < path.size
-  claim -limit <= path[from].bearing + result * full_turn <= limit
+pub fn choose(pass: Pass, from: Size, limit: TwistLimit, twist: Int) -> Int {
+  require from < pass.path.size
+  claim -limit <= pass.path[from].bearing + result * full_turn <= limit
   claim every other: Int {
-    if fits(path, from, other, limit) { fits(path, from, result, limit) }
+    if fits(pass.path, from, other, limit) { fits(pass.path, from, result, limit) }
   }
 
-  claim is_best(path, from, result, limit, twist)
+  claim is_best(pass.path, from, result, limit, twist)
 
-  nearest(longest_lasting(path, from, limit), path[from], twist)
+  nearest(longest_lasting(pass, from, limit), pass.path[from], twist)
 }
 
 // Returns the first of the windings that face the direction nearest to the twist.
@@ -74,14 +74,14 @@ pub fn nearest(windings: [Int], direction: Direction, twist: Int) -> Int {
 }
 
 // Returns the windings that can follow the path furthest from `path[from]`, counterclockwise first.
-pub fn longest_lasting(path: [Direction], from: Size, limit: TwistLimit) -> List<Int> {
-  require from < path.size
+pub fn longest_lasting(pass: Pass, from: Size, limit: TwistLimit) -> List<Int> {
+  require from < pass.path.size
 
-  lowest = (-limit - path[from].bearing).ceil_div(full_turn)
-  highest = (limit - path[from].bearing).floor_div(full_turn)
-  var best: List<Int> = [lowest], best_reach = reach(path, from, lowest, limit)
+  lowest = (-limit - pass.path[from].bearing).ceil_div(full_turn)
+  highest = (limit - pass.path[from].bearing).floor_div(full_turn)
+  var best: List<Int> = [lowest], best_reach = reach(pass, from, lowest, limit)
   for winding in lowest + 1..highest + 1 {
-    this_reach = reach(path, from, winding, limit)
+    this_reach = reach(pass, from, winding, limit)
     if this_reach > best_reach {
       best.clear()
       best_reach = this_reach
@@ -94,14 +94,24 @@ pub fn longest_lasting(path: [Direction], from: Size, limit: TwistLimit) -> List
 }
 
 // Returns the first position from `from` on that the winding can't reach, or else the path's size.
-fn reach(path: [Direction], from: Size, winding: Int, limit: TwistLimit) -> Int {
-  claim (result == path.size) == fits(path, from, winding, limit)
-  claim result <= path.size
-  claim result == first_beyond(path, from, winding, limit)
+fn reach(pass: Pass, from: Size, winding: Int, limit: TwistLimit) -> Int {
+  claim (result == pass.path.size) == fits(pass.path, from, winding, limit)
+  claim result <= pass.path.size
+  claim result == first_beyond(pass.path, from, winding, limit)
 
-  for i in from..path.size {
-    if twist_for(path[i], winding).abs() > limit { return i }
+  var at = from
+  while at < pass.path.size {
+    // A long pass may get the dish back thousands of times, so blocks that fit are skipped whole.
+    if pass.extents.get(at / block_size) is some(extent)
+        and -limit <= extent.least + winding * full_turn
+        and extent.greatest + winding * full_turn <= limit {
+      at = (at / block_size + 1) * block_size
+    } else if twist_for(pass.path[at], winding).abs() <= limit {
+      at += 1
+    } else {
+      return at
+    }
   }
 
-  path.size
+  pass.path.size
 }

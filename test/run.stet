@@ -77,6 +77,18 @@ fn try_longest_passes(client: net.Conn) {
   ask(client, "advance {two_weeks}", "ok time={two_weeks}")
 }
 
+// A pass that lasts a day gets the dish back after each of the others.
+fn try_most_handovers(client: net.Conn) {
+  ask(client, "reset")
+  ask(client, "pass long priority=1 0,0,90 {day},0,90")
+  for i in 1..10_000 {
+    ask(client, "pass p{i} priority=2 {i * 8},0,90 {i * 8 + 1},0,90")
+  }
+
+  ask(client, "timeline 0 {day}", "ok stretches=19999 covered={day}")
+  ask(client, "plan long", "ok unwinds=0 gaps=9999 lost=9999 ")
+}
+
 // Sixteen passes are under way for two weeks, and the largest skyline hides all of them.
 fn try_most_hidden_seconds(client: net.Conn) {
   ask(client, "reset")
@@ -162,6 +174,7 @@ fn main() {
   client = net.connect("127.0.0.1", port)
   try_most_passes(client)
   try_longest_passes(client)
+  try_most_handovers(client)
   try_most_hidden_seconds(client)
   try_many_gaps(client)
   try_requests_sent_together(client)
