@@ -141,9 +141,6 @@ pub fn plan(mount: Mount, name: Str) -> Plan fails Refusal {
   from = max(pass.start, mount.now)
 
   var ahead = copy mount, gaps = Gaps.starting_at(from), legs = List<Leg>()
-
-  // The leg that the dish is waiting to begin, which counts only if it comes to follow the pass.
-  var awaited: Leg? = none
   while ahead.now < pass.end() {
     invariant mount.now <= ahead.now <= pass.end() and after(mount, ahead.now - mount.now) == ahead
     invariant predicts(gaps, mount, from, max(from, ahead.now))
@@ -163,17 +160,12 @@ pub fn plan(mount: Mount, name: Str) -> Plan fails Refusal {
     }
 
     if ahead.duty.course is some(course) and course.pass.name == pass.name {
-      // An unwind that's over isn't part of what's to come, so the plan begins where it led.
-      leg = Leg { ..course.leg, kind: if course.is_unwinding { :unwind } else { :begin } }
-      if ahead.follows(pass) {
-        if awaited is some(first) { legs.push(first) }
-        if legs.last()?.time != leg.time { legs.push(leg) }
-        awaited = none
-      } else {
-        awaited = leg
+      if legs.last()?.time != course.leg.time {
+        // An unwind that's over isn't part of what's to come, so the plan begins where it led.
+        legs.push(Leg { ..course.leg, kind: if course.is_unwinding { :unwind } else { :begin } })
       }
-    } else {
-      awaited = none
+    } else if ahead.now <= booking.rise {
+      legs.clear()  // A wait that's given up has no begin.
     }
 
     if ahead.now >= from { gaps.record(link.outage_for(ahead, pass)) }
