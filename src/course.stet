@@ -1,5 +1,5 @@
 // Where the dish should point as it follows one pass, and when it has to unwind.
-import ./angle { Elevation, full_turn }
+import ./angle { full_turn }
 import ./booking { Booking }
 import ./clock { Time }
 import ./dish { Dish, TwistLimit }
@@ -99,9 +99,22 @@ pub fn Course.is_for(self, booking: Booking, now: Int) -> Bool {
   @pass.name == booking.pass.name and max(@rise, now) == max(booking.rise, now)
 }
 
-pub fn Course.twist(self) -> Int { twist_for(@pass.path[@aim], @winding) }
+fn Course.twist(self) -> Int { twist_for(@pass.path[@aim], @winding) }
 
-pub fn Course.elevation(self) -> Elevation { @pass.path[@aim].elevation }
+// The same as `moved`, in arithmetic that can't overflow, as a claim needs.
+pub spec fn moved_on(course: Course, dish: Dish) -> Dish {
+  if course.limit != dish.limits.twist { return dish }
+  aim = course.pass.path[course.aim]
+  dish.turned_toward(aim.bearing + course.winding * full_turn, aim.elevation)
+}
+
+// Returns the dish after a second on this course.
+pub fn Course.moved(self, dish: Dish) -> Dish {
+  proved require @limit == dish.limits.twist
+  claim result == moved_on(self, dish)
+
+  dish.turned_toward(@twist(), @pass.path[@aim].elevation)
+}
 
 // Moves the aim along with the clock. The winding is kept for as long as the limit allows.
 pub fn Course.follow(edit self, now: Time, dish: Dish) {

@@ -36,16 +36,49 @@ pub fn Dish.turned_toward(self, twist: Int, elevation: Elevation) -> Dish {
   }
 }
 
-// Returns how many seconds of turning it takes to be exactly at a position.
+// How many seconds of turning it takes to be exactly at a position.
+pub spec fn seconds_to(dish: Dish, twist: Int, elevation: Int) -> Int {
+  opaque
+  max(
+    (twist - dish.twist).abs().ceil_div(dish.limits.azimuth_speed),
+    (elevation - dish.elevation).abs().ceil_div(dish.limits.elevation_speed),
+  )
+}
+
+// That's true to how the dish turns: each second takes one off, and it's there when none is left.
+pub proof fn counts_down(dish: Dish, twist: Int, elevation: Elevation) {
+  require -dish.limits.twist <= twist <= dish.limits.twist
+  claim seconds_to(dish.turned_toward(twist, elevation), twist, elevation)
+    == max(seconds_to(dish, twist, elevation) - 1, 0)
+  claim (seconds_to(dish, twist, elevation) == 0)
+    == (dish.twist == twist and dish.elevation == elevation)
+}
+
+pub spec fn is_one_second_on(next: Dish, dish: Dish) -> Bool {
+  next.limits == dish.limits
+    and (next.twist - dish.twist).abs() <= dish.limits.azimuth_speed
+    and (next.elevation - dish.elevation).abs() <= dish.limits.elevation_speed
+}
+
+pub proof fn strays_by_a_second(dish: Dish, next: Dish, twist: Int, elevation: Int) {
+  require is_one_second_on(next, dish)
+  claim seconds_to(next, twist, elevation) <= seconds_to(dish, twist, elevation) + 1
+}
+
 pub fn Dish.slew_to(self, twist: Int, elevation: Elevation) -> Int {
+  claim result == seconds_to(self, twist, elevation)
+
   max(
     (twist - @twist).abs().ceil_div(@limits.azimuth_speed),
     (elevation - @elevation).abs().ceil_div(@limits.elevation_speed),
   )
 }
 
-// No position within the limit takes longer to reach than this.
 pub fn Dish.longest_slew(self) -> Int {
+  claim every twist: Int, elevation: Elevation {
+    if twist.abs() <= @limits.twist { seconds_to(self, twist, elevation) <= result }
+  }
+
   max((2 * @limits.twist).ceil_div(@limits.azimuth_speed), zenith.ceil_div(@limits.elevation_speed))
 }
 

@@ -1,8 +1,9 @@
 // Decides which pass has the dish.
-import ./booking { Booking }
+import ./booking { Booking, can_meet, can_meet_in_time, can_still_meet }
 import ./clock { Time, last_time }
-import ./course { Course }
-import ./dish { Dish }
+import ./course { Course, begins_well, continues, is_current, moved_on }
+import ./dish { Dish, is_one_second_on }
+import ./pass { Pass }
 import ./schedule { Schedule }
 
 // `course` is for the pass that has the dish. That pass `was_called` if the dish left another early
@@ -10,18 +11,185 @@ import ./schedule { Schedule }
 // decision is sure to stand before `review_at`, so most seconds needn't look at the schedule.
 pub data Duty { course: Course? = none, was_called: Bool = false, review_at: Int = 0 }
 
+pub spec fn outranks(booking: Booking, pass: Pass, now: Time) -> Bool {
+  booking.pass.rank() > pass.rank() and booking.wants_dish(now)
+}
+
+// Whether the course is for a pass that's booked, and doesn't set before `until`.
+pub spec fn is_booked(course: Course, schedule: Schedule, now: Time, until: Int) -> Bool {
+  any booking in schedule.bookings {
+    course.pass == booking.pass
+      and course.is_for(booking, now)
+      and booking.wants_dish(now)
+      and until <= booking.set
+  }
+}
+
+// Whether the dish could still be on time for every higher pass after a second on the course.
+pub spec fn leaves_time(course: Course, schedule: Schedule, now: Time, dish: Dish) -> Bool {
+  every other in schedule.bookings {
+    if outranks(other, course.pass, now) {
+      can_meet(other, moved_on(course, dish), other.rise - now - 1)
+    }
+  }
+}
+
+// Whether no higher pass can call before `until`, even if the dish turns away from it all the
+// while.
+pub spec fn is_safe_until(
+  until: Int,
+  pass: Pass,
+  schedule: Schedule,
+  now: Time,
+  dish: Dish,
+) -> Bool {
+  every other in schedule.bookings {
+    if outranks(other, pass, now) { can_meet(other, dish, other.rise - now - 2 * (until - now)) }
+  }
+}
+
+// Whether no pass is up, or is to rise, before this one is.
+pub spec fn is_soonest(rise: Int, schedule: Schedule, now: Time) -> Bool {
+  every other in schedule.bookings {
+    if other.wants_dish(now) { rise <= max(other.rise, now) }
+  }
+}
+
+// Whether `held` was decided for this dish, in this second or the one before.
+pub spec fn is_recent(held: Duty, schedule: Schedule, now: Time, dish: Dish) -> Bool {
+  course = held.course else return true
+  course.limit == dish.limits.twist
+    and (is_current(course, now) or is_current(course, now - 1))
+    and every booking in schedule.bookings {
+      if booking.pass.name == course.pass.name { booking.pass == course.pass }
+    }
+}
+
+pub spec fn is_for_dish(schedule: Schedule, dish: Dish) -> Bool {
+  every booking in schedule.bookings { booking.limit == dish.limits.twist }
+}
+
+// Whether the course is the one from before, kept up, or else begins the best way around.
+pub spec fn is_steered(course: Course?, before: Course?, now: Time, dish: Dish) -> Bool {
+  next = course else return true
+  if before is some(was)
+      and was.pass.name == next.pass.name
+      and max(was.rise, now) == max(next.rise, now) {
+    continues(next, was, dish)
+  } else {
+    begins_well(next, dish)
+  }
+}
+
+// Whether the pass had the dish, and is up or counts as up.
+pub spec fn is_holding(booking: Booking, held: Duty, now: Time) -> Bool {
+  held.course is some(course)
+    and course.is_for(booking, now)
+    and booking.wants_dish(now)
+    and (held.was_called or booking.rise <= now)
+}
+
 // Returns what the dish should do in the coming second. `held` is what it has been doing.
 pub fn decide(schedule: Schedule, held: Duty, now: Time, dish: Dish) -> Duty {
+  proved require is_recent(held, schedule, now, dish) and is_for_dish(schedule, dish)
+  claim (result.course is none) == every it in schedule.bookings { not it.wants_dish(now) }
+  claim is_steered(result.course, held.course, now, dish)
+  claim if result.course is some(course) {
+    course.limit == dish.limits.twist
+      and is_current(course, now)
+      and is_booked(course, schedule, now, result.review_at)
+      and leaves_time(course, schedule, now, dish)
+      and is_safe_until(result.review_at, course.pass, schedule, now, dish)
+      and (result.was_called or is_soonest(course.rise, schedule, now))
+  }
+
+  // The dish leaves a pass only for a higher one.
+  claim every it in schedule.bookings {
+    if is_holding(it, held, now) {
+      result.course is some(course)
+        and (course.pass == it.pass or course.pass.rank() > it.pass.rank())
+    }
+  }
+
+  // Only a pass with a priority is ever left early.
+  claim if result.was_called and not held.was_called {
+    any it in schedule.bookings { it.pass.priority is not none }
+  }
+
   var booking = first_in_line(schedule, held, now) else return Duty { review_at: last_time }
   var was_called = held.was_called and held.is_for(booking, now)
 
   // Turning to a pass that calls can make the dish late for a still higher one.
   loop {
+    invariant schedule.bookings.has(booking) and booking.wants_dish(now)
+    invariant was_called or is_soonest(booking.rise, schedule, now)
+    invariant every it in schedule.bookings {
+      if is_holding(it, held, now) {
+        booking.pass == it.pass or booking.pass.rank() > it.pass.rank()
+      }
+    }
+
+    invariant if was_called and not held.was_called {
+      any it in schedule.bookings { it.pass.priority is not none }
+    }
+
     course = course_for(booking, held, now, dish)
     duty = Duty { course, was_called, review_at: next_review(schedule, booking, now, dish) }
-    if duty.review_at > now { return duty }
+    if duty.review_at > now {
+      proof is_on_time(course, duty.review_at, schedule, now, dish)
+      return duty
+    }
+
     booking = first_caller(schedule, course, held, now, dish) else return duty
     was_called = true
+  }
+}
+
+pub proof fn is_on_time(course: Course, until: Int, schedule: Schedule, now: Time, dish: Dish) {
+  require course.limit == dish.limits.twist and until > now
+  require is_safe_until(until, course.pass, schedule, now, dish)
+  claim leaves_time(course, schedule, now, dish)
+
+  prove every other in schedule.bookings {
+    if outranks(other, course.pass, now) {
+      can_meet(other, moved_on(course, dish), other.rise - now - 1)
+    }
+  } by {
+    can_still_meet(
+      other,
+      dish,
+      moved_on(course, dish),
+      other.rise - now - 2 * (until - now),
+      other.rise - now - 1,
+    )
+  }
+}
+
+pub proof fn stays_safe(
+  until: Int,
+  pass: Pass,
+  schedule: Schedule,
+  now: Time,
+  dish: Dish,
+  next: Dish,
+) {
+  require now < last_time
+    and is_one_second_on(next, dish)
+    and is_safe_until(until, pass, schedule, now, dish)
+  claim is_safe_until(until, pass, schedule, now + 1, next)
+
+  prove every other in schedule.bookings {
+    if outranks(other, pass, now + 1) {
+      can_meet(other, next, other.rise - (now + 1) - 2 * (until - (now + 1)))
+    }
+  } by {
+    can_still_meet(
+      other,
+      dish,
+      next,
+      other.rise - now - 2 * (until - now),
+      other.rise - (now + 1) - 2 * (until - (now + 1)),
+    )
   }
 }
 
@@ -31,6 +199,16 @@ fn Duty.is_for(self, booking: Booking, now: Time) -> Bool {
 
 // A pass that gets the dish, or gets it back, has its way around chosen afresh.
 fn course_for(booking: Booking, held: Duty, now: Time, dish: Dish) -> Course {
+  proved require if held.course is some(course) {
+    course.limit == dish.limits.twist
+      and (is_current(course, now) or is_current(course, now - 1))
+      and if course.pass.name == booking.pass.name { course.pass == booking.pass }
+  }
+
+  claim result.pass == booking.pass and result.is_for(booking, now)
+  claim result.limit == dish.limits.twist and is_current(result, now)
+  claim is_steered(result, held.course, now, dish)
+
   if held.course is some(course) and course.is_for(booking, now) {
     var kept = copy course
     kept.follow(now, dish)
@@ -40,12 +218,33 @@ fn course_for(booking: Booking, held: Duty, now: Time, dish: Dish) -> Course {
   }
 }
 
+spec fn up_from(booking: Booking, held: Duty, now: Time) -> Int {
+  if is_holding(booking, held, now) { now } else { max(booking.rise, now) }
+}
+
+// Whether a pass has no better right to the dish than `first`, by its rising, its priority or
+// having it.
+spec fn is_not_before(other: Booking, first: Frozen<Booking>?, held: Duty, now: Time) -> Bool {
+  if not other.wants_dish(now) { return true }
+  best = first else return false
+  (time, other_time) = (up_from(best, held, now), up_from(other, held, now))
+  if time != other_time { return time < other_time }
+  if best.pass.rank() != other.pass.rank() { return best.pass.rank() > other.pass.rank() }
+  is_holding(best, held, now) or not is_holding(other, held, now)
+}
+
 // Of the passes that are up, or else of the next to rise, returns the one that comes first.
 fn first_in_line(schedule: Schedule, held: Duty, now: Time) -> Frozen<Booking>? {
+  claim if result is some(first) { schedule.bookings.has(first) and first.wants_dish(now) }
+  claim every other in schedule.bookings { is_not_before(other, result, held, now) }
+
   // A pass that starts after this doesn't count as up.
   up_by = if held.was_called and held.course is some(course) { max(course.rise, now) } else { now }
   var best: Frozen<Booking>? = none
-  for booking in schedule.bookings {
+  for at, booking in schedule.bookings {
+    invariant if best is some(first) { schedule.bookings.has(first) and first.wants_dish(now) }
+    invariant every i in 0..at { is_not_before(schedule.bookings[i], best, held, now) }
+
     if best is some(other) {
       if booking.pass.start > max(other.rise, up_by) { break }
       if place_in_line(other, held, now) < place_in_line(booking, held, now) { continue }
@@ -66,9 +265,36 @@ fn first_caller(
   now: Time,
   dish: Dish,
 ) -> Frozen<Booking>? {
-  next = dish.turned_toward(course.twist(), course.elevation())
+  proved require course.limit == dish.limits.twist and is_for_dish(schedule, dish)
+  claim if result is none { leaves_time(course, schedule, now, dish) }
+
+  // No pass calls before it has to.
+  claim if result is some(caller) {
+    schedule.bookings.has(caller)
+      and outranks(caller, course.pass, now)
+      and not can_meet(caller, moved_on(course, dish), caller.rise - now - 1)
+  }
+
+  next = course.moved(dish)
+  near = schedule.started_by(now + next.longest_slew())
+  prove every it in schedule.bookings {
+    if not near.has(it) { can_meet(it, next, it.rise - now - 1) }
+  } by {
+    can_meet_in_time(it, next, it.rise - now - 1)
+  }
+
   var best: Frozen<Booking>? = none
-  for booking in schedule.started_by(now + dish.longest_slew()) {
+  for at, booking in near {
+    invariant if best is some(caller) {
+      schedule.bookings.has(caller)
+        and outranks(caller, course.pass, now)
+        and not can_meet(caller, next, caller.rise - now - 1)
+    } else {
+      every i in 0..at {
+        if outranks(near[i], course.pass, now) { can_meet(near[i], next, near[i].rise - now - 1) }
+      }
+    }
+
     is_calling = booking.pass.rank() > course.pass.rank()
       and booking.wants_dish(now)
       and now + 1 + booking.slew_from(next) > booking.rise
@@ -86,14 +312,42 @@ fn first_caller(
 
 // Returns the earliest that the pass could lose the dish, by setting or to a higher one that calls.
 fn next_review(schedule: Schedule, holder: Booking, now: Time, dish: Dish) -> Int {
+  proved require is_for_dish(schedule, dish)
+  claim result <= holder.set and is_safe_until(result, holder.pass, schedule, now, dish)
+
   var review_at = holder.set
   if holder.pass.priority is none { return review_at }
 
   // The time that the dish has to spare for a pass falls by at most two each second: one for the
   // clock, and one for turning the wrong way.
   longest_slew = dish.longest_slew()
-  for booking in schedule.bookings {
-    if booking.pass.start - now - longest_slew >= 2 * (review_at - now) { break }
+  for at, booking in schedule.bookings {
+    invariant review_at <= holder.set
+    invariant every i in 0..at {
+      other = schedule.bookings[i]
+      if outranks(other, holder.pass, now) {
+        can_meet(other, dish, other.rise - now - 2 * (review_at - now))
+      }
+    }
+
+    if booking.pass.start - now - longest_slew >= 2 * (review_at - now) {
+      prove every i in at..schedule.bookings.size {
+        can_meet(
+          schedule.bookings[i],
+          dish,
+          schedule.bookings[i].rise - now - 2 * (review_at - now),
+        )
+      } by {
+        can_meet_in_time(
+          schedule.bookings[i],
+          dish,
+          schedule.bookings[i].rise - now - 2 * (review_at - now),
+        )
+      }
+
+      break
+    }
+
     if booking.pass.rank() > holder.pass.rank() and booking.wants_dish(now) {
       to_spare = booking.rise - now - booking.slew_from(dish)
       review_at = min(review_at, now + to_spare.floor_div(2))

@@ -1,6 +1,7 @@
 // Decides whether the link is up, and so the transmitter on, for the second that's about to run.
 import ./angle { degree }
 import ./beam
+import ./booking { is_in_view }
 import ./dish { Dish }
 import ./mount { Mount }
 import ./pass { Direction, Pass }
@@ -38,6 +39,16 @@ pub fn outage(mount: Mount) -> Outage? {
     result == first_reason(mount, mount.next_dish(), pass.path[at], pass.path[at + 1])
   }
 
+  claim if result != :no_pass and mount.followed() is none {
+    if mount.wind.requires_stow(mount.now) {
+      result == :wind
+    } else if any it in mount.schedule.bookings { is_in_view(it.pass, mount.skyline, mount.now) } {
+      result == :handover
+    } else {
+      result == :skyline
+    }
+  }
+
   under_way = mount.schedule.started_by(mount.now)
   if under_way.is_empty() { return :no_pass }
   if mount.must_stow() { return :wind }
@@ -62,6 +73,13 @@ pub fn outage(mount: Mount) -> Outage? {
 
 // Returns why there's no link with one pass, which is under way.
 pub fn outage_for(mount: Mount, pass: Pass) -> Outage? {
+  // Only the pass that's followed is covered, so no second is covered for two.
+  claim (result is none) == (mount.follows(pass) and outage(mount) is none)
+  claim (result == :busy)
+    == (not mount.follows(pass)
+      and not mount.wind.requires_stow(mount.now)
+      and is_in_view(pass, mount.skyline, mount.now))
+
   if mount.follows(pass) { return outage(mount) }
   if mount.must_stow() { return :wind }
   if mount.skyline.hides(pass, mount.now) { :skyline } else { :busy }

@@ -1,10 +1,13 @@
 // The simulated mount. It moves a second at a time, and only when it's told to.
 import ./angle { zenith }
-import ./booking { Booking, is_timed_by }
+import ./booking { Booking, can_meet, is_timed_by }
 import ./clock { Time, horizon, last_time }
-import ./course { Course, begins_well, can_follow, continues, is_current, twist_on }
+import ./course { can_follow, is_current, twist_on }
 import ./dish { Dish, Limits }
-import ./handover { Duty }
+import ./handover {
+  Duty, is_booked, is_for_dish, is_holding, is_on_time, is_recent, is_safe_until, is_soonest,
+  is_steered, leaves_time, stays_safe,
+}
 import ./pass { Pass }
 import ./refusal { Refusal }
 import ./schedule { Schedule, can_book }
@@ -28,13 +31,21 @@ pub type Mount {
   claim every booking in @schedule.bookings { is_timed_by(booking, @skyline) }
   claim (@duty.course is none)
     == (@wind.requires_stow(@now) or every it in @schedule.bookings { not it.wants_dish(@now) })
+  claim is_for_dish(@schedule, @dish)
   claim if @duty.course is some(course) {
-    is_current(course, @now) and any booking in @schedule.bookings {
-      course.pass == booking.pass and course.is_for(booking, @now) and booking.wants_dish(@now)
-    }
+    is_current(course, @now) and is_booked(course, @schedule, @now, @duty.review_at)
+  }
+  claim if @duty.course is some(course) { leaves_time(course, @schedule, @now, @dish) }
+  claim if @duty.course is some(course) {
+    is_safe_until(@duty.review_at, course.pass, @schedule, @now, @dish)
+  }
+  claim if @wind.requires_stow(@now) { @duty == Duty {} }
+  // The dish waits only for the next pass to rise, with none up, unless it left early.
+  claim if @duty.course is some(course) and not @duty.was_called {
+    is_soonest(course.rise, @schedule, @now)
   }
   // A pass keeps its one course until it's interrupted. `advance` is made of ticks.
-  claim every method except [advance] { is_steered(@duty.course, old @duty.course, @dish) }
+  claim every method except [advance] { is_steered(@duty.course, old @duty.course, @now, @dish) }
   claim if is_waiting(@wind, @now) { @wind.speed < 50 }
   // Nothing but the wind or the clock begins or ends a stow.
   claim every method except [set_wind] { @wind == old @wind }
@@ -45,15 +56,6 @@ pub type Mount {
   // The dish moves only as the clock does, so it can't get around its speeds or its limit.
   claim every method except [tick, advance] { @now == old @now and @dish == old @dish }
   claim every method { @dish.limits == old @dish.limits }
-
-spec fn is_steered(course: Course?, before: Course?, dish: Dish) -> Bool {
-  now = course else return true
-  if before is some(was) and was.pass.name == now.pass.name and was.rise == now.rise {
-    continues(now, was, dish)
-  } else {
-    begins_well(now, dish)
-  }
-}
 
 pub fn Mount.new(limits: Limits, now: Time) -> Mount {
   claim result.now == now and result.dish.limits == limits
@@ -143,6 +145,22 @@ pub fn Mount.tick(edit self) {
   // No pass is dropped before it ends.
   claim every it in old @schedule.bookings { it.pass.end() <= @now or @schedule.bookings.has(it) }
 
+  // The dish leaves a pass before it sets only for a higher one.
+  claim every it in old @schedule.bookings {
+    if is_holding(it, old @duty, old @now) and @now < it.set {
+      @duty.course is some(course)
+        and (course.pass == it.pass or course.pass.rank() > it.pass.rank())
+    }
+  }
+
+  // Only a pass with a priority is ever left early.
+  claim if @duty.was_called and not old @duty.was_called {
+    any it in @schedule.bookings { it.pass.priority is not none }
+  }
+
+  claim every it in @schedule.bookings { (old @schedule.bookings).has(it) }
+
+  spec before = self
   @dish = @next_dish()
   @now += 1
   @schedule.drop_ended(@now)
@@ -150,6 +168,8 @@ pub fn Mount.tick(edit self) {
     steer(edit @duty, @schedule, @wind, @now, @dish)
   } else if edit @duty.course is some(course) {
     course.follow(@now, @dish)
+    proof stays_safe(before.duty.review_at, course.pass, @schedule, before.now, before.dish, @dish)
+    proof is_on_time(course, before.duty.review_at, @schedule, @now, @dish)
   }
 }
 
@@ -179,9 +199,19 @@ pub fn Mount.next_dish(self) -> Dish {
       )
   }
 
+  // No second is spent on a pass while a higher one is up, or if it leaves the dish late for one.
+  claim every other in @schedule.bookings {
+    if @duty.course is some(course)
+        and other.pass.rank() > course.pass.rank()
+        and other.rise < other.set
+        and @now < other.set {
+      @now < other.rise and can_meet(other, result, other.rise - (@now + 1))
+    }
+  }
+
   if @must_stow() { return @dish.turned_toward(@dish.twist, zenith) }
   course = @duty.course else return @dish
-  @dish.turned_toward(course.twist(), course.elevation())
+  course.moved(@dish)
 }
 
 // Returns the pass that has the dish, once it has risen.
@@ -190,7 +220,19 @@ pub fn Mount.followed(self) -> read Pass? {
   if @now < course.rise { none } else { course.pass.value }
 }
 
+// Whether no pass has a priority, and the dish hasn't left one early.
+pub spec fn has_no_priorities(mount: Mount) -> Bool {
+  not mount.duty.was_called and every it in mount.schedule.bookings { it.pass.priority is none }
+}
+
 pub fn Mount.follows(self, pass: Pass) -> Bool {
+  // Without priorities, the dish follows whichever pass is under way, unless it has to stow.
+  claim every it in @schedule.bookings {
+    if has_no_priorities(self) and it.pass == pass {
+      result == (pass.start <= @now and not @wind.requires_stow(@now))
+    }
+  }
+
   @followed() is some(followed) and followed.name == pass.name
 }
 
@@ -221,5 +263,7 @@ pub fn Mount.mode(self) -> Mode {
 
 // This takes fields and not a Mount, since it's what makes the mount's claims true again.
 fn steer(edit duty: Duty, schedule: Schedule, wind: Wind, now: Time, dish: Dish) {
+  proved require is_recent(duty, schedule, now, dish) and is_for_dish(schedule, dish)
+
   duty = if wind.requires_stow(now) { Duty {} } else { handover.decide(schedule, duty, now, dish) }
 }

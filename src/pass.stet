@@ -169,8 +169,6 @@ proof fn steps_are_small(turn: Int, second: Int, seconds: Int) {
 
 pub fn Pass.end(self) -> Int { @start + @path.size - 1 }
 
-pub fn Pass.is_under_way(self, second: Int) -> Bool { @start <= second < @end() }
-
 // A pass without a priority comes before all that have one.
 pub fn Pass.rank(self) -> Int { @priority else 10 }
 

@@ -18,10 +18,15 @@ pub type Schedule { pub readonly bookings: List<Frozen<Booking>> = [] }
   claim every later in 0..@bookings.size, earlier in 0..later {
     can_share(@bookings[earlier].pass, @bookings[later].pass)
   }
-  claim every second: Int { @bookings.count(it => it.pass.is_under_way(second)) <= 16 }
+  claim every second: Int { crowd(@bookings, second) <= 16 }
   claim every later in 0..@bookings.size, earlier in 0..later {
     @bookings[earlier].pass.name != @bookings[later].pass.name
   }
+
+// How many of the passes are under way in that second.
+spec fn crowd(bookings: [Frozen<Booking>], second: Int) -> Int {
+  bookings.count(it => it.pass.start <= second < it.pass.end())
+}
 
 spec fn can_share(a: Pass, b: Pass) -> Bool {
   a.end() <= b.start or b.end() <= a.start or (a.priority is not none and b.priority is not none)
@@ -45,9 +50,7 @@ pub spec fn can_book(schedule: Schedule, pass: Pass, now: Int) -> Bool {
     and (every other in schedule.bookings {
       other.pass.name != pass.name and can_share(other.pass, pass)
     })
-    and every second in pass.start..pass.end() {
-      schedule.bookings.count(it => it.pass.is_under_way(second)) < 16
-    }
+    and every second in pass.start..pass.end() { crowd(schedule.bookings, second) < 16 }
 }
 
 pub fn Schedule.book(edit self, booking: Frozen<Booking>, now: Time) fails Refusal {
@@ -68,16 +71,36 @@ pub fn Schedule.book(edit self, booking: Frozen<Booking>, now: Time) fails Refus
   if @bookings.any(other => clash(other.pass, pass)) { fail Refusal.overlap }
   if pass.priority is not none and @is_crowded(pass) { fail Refusal.too_crowded }
   if @bookings.size >= max_passes { fail Refusal.schedule_full }
-  @bookings.insert(@bookings.count(other => is_listed_before(other.pass, pass)), booking)
+  position = @bookings.find_where(other => is_listed_before(pass, other.pass)) else @bookings.size
+  prove every i in 0..position { is_listed_before(@bookings[i].pass, pass) }
+  prove every i in position..@bookings.size { is_listed_before(pass, @bookings[i].pass) }
+  @bookings.insert(position, booking)
 }
 
 // Whether any second of the pass has no room for it.
 fn Schedule.is_crowded(self, pass: Pass) -> Bool {
+  claim result == any second in pass.start..pass.end() { crowd(@bookings, second) >= 16 }
+
   var counts = List.filled(pass.end() - pass.start, 0)
-  for other in @bookings {
+  for at, other in @bookings {
+    invariant counts.size == pass.end() - pass.start
+    invariant every i in 0..counts.size { counts[i] == crowd(@bookings[..at], pass.start + i) }
+
+    spec before = counts
     for second in max(other.pass.start, pass.start)..min(other.pass.end(), pass.end()) {
+      invariant counts.size == before.size
+      invariant every i in 0..counts.size {
+        counts[i]
+          == before[i]
+            + if other.pass.start <= pass.start + i < min(second, other.pass.end()) { 1 } else { 0 }
+      }
+
       counts[second - pass.start] += 1
     }
+  }
+
+  prove every second in pass.start..pass.end() {
+    counts[second - pass.start] == crowd(@bookings, second)
   }
 
   counts.any(count => count >= max_under_way)
@@ -95,7 +118,9 @@ pub fn Schedule.cancel(edit self, name: Str) fails Refusal {
 pub fn Schedule.retime(edit self, skyline: Skyline) {
   claim @bookings.size == old @bookings.size
   claim every i in 0..@bookings.size {
-    @bookings[i].pass == (old @bookings)[i].pass and is_timed_by(@bookings[i], skyline)
+    @bookings[i].pass == (old @bookings)[i].pass
+      and @bookings[i].limit == (old @bookings)[i].limit
+      and is_timed_by(@bookings[i], skyline)
   }
 
   for edit booking in @bookings {
@@ -107,6 +132,9 @@ pub fn Schedule.retime(edit self, skyline: Skyline) {
 
 // It's asked about the near future, so it's quicker to search from the front than by halves.
 pub fn Schedule.started_by(self, time: Int) -> [Frozen<Booking>] {
+  claim every it in result { @bookings.has(it) and it.pass.start <= time }
+  claim every it in @bookings { it.pass.start > time or result.has(it) }
+
   @bookings[..(@bookings.find_where(it => it.pass.start > time) else @bookings.size)]
 }
 

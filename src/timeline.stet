@@ -15,6 +15,16 @@ pub type Timeline { pub readonly list: List<Stretch> = [], pub readonly until: I
     @list[i - 1].until < @list[i].from or @list[i - 1].name != @list[i].name
   }
 
+// Whether the second is in a stretch of that pass, or in no stretch if there's no pass.
+pub spec fn lists(timeline: Timeline, second: Int, name: Text?) -> Bool {
+  match name {
+    some(followed) => any it in timeline.list {
+      it.from <= second < it.until and it.name == followed
+    }
+    none => every it in timeline.list { not (it.from <= second < it.until) }
+  }
+}
+
 pub fn Timeline.starting_at(time: Int) -> Timeline { Timeline { until: time } }
 
 // Records the next second, in which the dish follows no pass.
@@ -22,6 +32,14 @@ pub fn Timeline.skip(edit self) { @until += 1 }
 
 // Records the next second, in which the dish follows the named pass.
 pub fn Timeline.record(edit self, name: Str, has_link: Bool) {
+  claim @until == old @until + 1
+  claim any it in @list { it.from <= old @until < it.until and it.name == name }
+
+  // No earlier second is dropped, added or given to another pass.
+  claim every earlier: Int, was: Text? {
+    if earlier < old @until and lists(old self, earlier, was) { lists(self, earlier, was) }
+  }
+
   second = @until
   @until += 1
   covered = if has_link { 1 } else { 0 }

@@ -30,6 +30,26 @@ spec fn first_beyond(path: [Direction], from: Int, winding: Int, limit: Int) -> 
   first_beyond(path, from + 1, winding, limit)
 }
 
+// Whether no other winding lasts longer.
+pub spec fn lasts_longest(path: [Direction], from: Int, winding: Int, limit: Int) -> Bool {
+  every other: Int {
+    first_beyond(path, from, other, limit) <= first_beyond(path, from, winding, limit)
+  }
+}
+
+// Whether the list has just those windings that last longest.
+pub spec fn are_longest_lasting(windings: [Int], path: [Direction], from: Int, limit: Int) -> Bool {
+  0 <= from < path.size
+    and not windings.is_empty()
+    and (every it in windings {
+      (path[from].bearing + it * full_turn).abs() <= limit and lasts_longest(path, from, it, limit)
+    })
+    and every other: Int {
+      windings.has(other)
+        or first_beyond(path, from, other, limit) < first_beyond(path, from, windings[0], limit)
+    }
+}
+
 // Whether no other winding lasts longer, or lasts as long and begins nearer to `twist`.
 pub spec fn is_best(path: [Direction], from: Int, winding: Int, limit: Int, twist: Int) -> Bool {
   0 <= from < path.size
@@ -64,11 +84,43 @@ pub fn choose(pass: Pass, from: Size, limit: TwistLimit, twist: Int) -> Int {
 
   claim is_best(pass.path, from, result, limit, twist)
 
-  nearest(longest_lasting(pass, from, limit), pass.path[from], twist)
+  windings = longest_lasting(pass, from, limit)
+  chosen = nearest(windings, pass.path[from], twist)
+  proof nearest_is_best(windings, pass.path, from, chosen, limit, twist)
+  chosen
+}
+
+pub spec fn is_nearest(windings: [Int], winding: Int, direction: Direction, twist: Int) -> Bool {
+  offset = direction.bearing - twist
+  windings.has(winding) and every other in windings {
+    (offset + winding * full_turn).abs() <= (offset + other * full_turn).abs()
+  }
+}
+
+pub proof fn nearest_is_best(
+  windings: [Int],
+  path: [Direction],
+  from: Int,
+  winding: Int,
+  limit: Int,
+  twist: Int,
+) {
+  require are_longest_lasting(windings, path, from, limit)
+  require is_nearest(windings, winding, path[from], twist)
+  claim is_best(path, from, winding, limit, twist)
+  claim every other: Int {
+    if fits(path, from, other, limit) { fits(path, from, winding, limit) }
+  }
+
+  prove every other: Int {
+    fits(path, from, other, limit) == (first_beyond(path, from, other, limit) == path.size)
+  }
 }
 
 // Returns the first of the windings that face the direction nearest to the twist.
 pub fn nearest(windings: [Int], direction: Direction, twist: Int) -> Int {
+  claim is_nearest(windings, result, direction, twist)
+
   windings.min_by(it => (twist_for(direction, it) - twist).abs())
     else panic("some winding faces each direction")
 }
@@ -76,11 +128,18 @@ pub fn nearest(windings: [Int], direction: Direction, twist: Int) -> Int {
 // Returns the windings that can follow the path furthest from `path[from]`, counterclockwise first.
 pub fn longest_lasting(pass: Pass, from: Size, limit: TwistLimit) -> List<Int> {
   require from < pass.path.size
+  claim are_longest_lasting(result, pass.path, from, limit)
 
   lowest = (-limit - pass.path[from].bearing).ceil_div(full_turn)
   highest = (limit - pass.path[from].bearing).floor_div(full_turn)
   var best: List<Int> = [lowest], best_reach = reach(pass, from, lowest, limit)
   for winding in lowest + 1..highest + 1 {
+    invariant not best.is_empty() and best_reach > from
+    invariant every it in best { first_beyond(pass.path, from, it, limit) == best_reach }
+    invariant every other in lowest..winding {
+      best.has(other) or first_beyond(pass.path, from, other, limit) < best_reach
+    }
+
     this_reach = reach(pass, from, winding, limit)
     if this_reach > best_reach {
       best.clear()
@@ -101,6 +160,10 @@ fn reach(pass: Pass, from: Size, winding: Int, limit: TwistLimit) -> Int {
 
   var at = from
   while at < pass.path.size {
+    invariant from <= at and every i in from..min(at, pass.path.size) {
+      (pass.path[i].bearing + winding * full_turn).abs() <= limit
+    }
+
     // A long pass may get the dish back thousands of times, so blocks that fit are skipped whole.
     if pass.extents.get(at / block_size) is some(extent)
         and -limit <= extent.least + winding * full_turn
