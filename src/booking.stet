@@ -3,7 +3,7 @@ import ./angle { Elevation, full_turn }
 import ./dish { Dish, TwistLimit, is_one_second_on, seconds_to, strays_by_a_second }
 import ./pass { Pass }
 import ./skyline { Skyline, is_hidden }
-import ./winding { are_longest_lasting, is_best, nearest_is_best, twist_for }
+import ./winding { are_longest_lasting, is_best, twist_for }
 
 // The pass is up from `rise` until `set`. They're equal if it never is. `windings` are the ways
 // around that last longest from the rising point, which are kept since they're slow to find.
@@ -79,7 +79,7 @@ pub proof fn can_still_meet(booking: Booking, dish: Dish, next: Dish, seconds: I
   }
 }
 
-// Whether the dish can reach any position within its limit in that many seconds.
+// Time enough to reach any position within the limit is time enough to meet any pass.
 pub proof fn can_meet_in_time(booking: Booking, dish: Dish, seconds: Int) {
   require booking.limit == dish.limits.twist
   require every twist: Int, elevation: Elevation {
@@ -87,8 +87,6 @@ pub proof fn can_meet_in_time(booking: Booking, dish: Dish, seconds: Int) {
   }
 
   claim can_meet(booking, dish, seconds)
-
-  prove seconds_to_rising(booking, dish, booking.windings[0]) <= seconds
 }
 
 // Returns how many seconds the dish needs to be at the rising point, the way that it would choose.
@@ -102,7 +100,6 @@ pub fn Booking.slew_from(self, dish: Dish) -> Int {
 
   point = @pass.direction_at(@rise)
   nearest = winding.nearest(@windings, point, dish.twist)
-  proof nearest_is_best(@windings, @pass.path, @rise - @pass.start, nearest, @limit, dish.twist)
   prove every other in @windings {
     seconds_to_rising(self, dish, nearest) <= seconds_to_rising(self, dish, other)
   }

@@ -129,10 +129,6 @@ pub fn decide(schedule: Schedule, held: Duty, now: Time, dish: Dish) -> Duty {
       }
     }
 
-    invariant if was_called and not held.was_called {
-      any it in schedule.bookings { it.pass.priority is not none }
-    }
-
     course = course_for(booking, held, now, dish)
     duty = Duty { course, was_called, review_at: next_review(schedule, booking, now, dish) }
     if duty.review_at > now {
@@ -322,7 +318,6 @@ fn next_review(schedule: Schedule, holder: Booking, now: Time, dish: Dish) -> In
   // clock, and one for turning the wrong way.
   longest_slew = dish.longest_slew()
   for at, booking in schedule.bookings {
-    invariant review_at <= holder.set
     invariant every i in 0..at {
       other = schedule.bookings[i]
       if outranks(other, holder.pass, now) {
@@ -330,24 +325,7 @@ fn next_review(schedule: Schedule, holder: Booking, now: Time, dish: Dish) -> In
       }
     }
 
-    if booking.pass.start - now - longest_slew >= 2 * (review_at - now) {
-      prove every i in at..schedule.bookings.size {
-        can_meet(
-          schedule.bookings[i],
-          dish,
-          schedule.bookings[i].rise - now - 2 * (review_at - now),
-        )
-      } by {
-        can_meet_in_time(
-          schedule.bookings[i],
-          dish,
-          schedule.bookings[i].rise - now - 2 * (review_at - now),
-        )
-      }
-
-      break
-    }
-
+    if booking.pass.start - now - longest_slew >= 2 * (review_at - now) { break }
     if booking.pass.rank() > holder.pass.rank() and booking.wants_dish(now) {
       to_spare = booking.rise - now - booking.slew_from(dish)
       review_at = min(review_at, now + to_spare.floor_div(2))

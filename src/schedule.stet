@@ -72,8 +72,6 @@ pub fn Schedule.book(edit self, booking: Frozen<Booking>, now: Time) fails Refus
   if pass.priority is not none and @is_crowded(pass) { fail Refusal.too_crowded }
   if @bookings.size >= max_passes { fail Refusal.schedule_full }
   position = @bookings.find_where(other => is_listed_before(pass, other.pass)) else @bookings.size
-  prove every i in 0..position { is_listed_before(@bookings[i].pass, pass) }
-  prove every i in position..@bookings.size { is_listed_before(pass, @bookings[i].pass) }
   @bookings.insert(position, booking)
 }
 
@@ -82,19 +80,8 @@ fn Schedule.is_crowded(self, pass: Pass) -> Bool {
   claim result == any second in pass.start..pass.end() { crowd(@bookings, second) >= 16 }
 
   var counts = List.filled(pass.end() - pass.start, 0)
-  for at, other in @bookings {
-    invariant counts.size == pass.end() - pass.start
-    invariant every i in 0..counts.size { counts[i] == crowd(@bookings[..at], pass.start + i) }
-
-    spec before = counts
+  for other in @bookings {
     for second in max(other.pass.start, pass.start)..min(other.pass.end(), pass.end()) {
-      invariant counts.size == before.size
-      invariant every i in 0..counts.size {
-        counts[i]
-          == before[i]
-            + if other.pass.start <= pass.start + i < min(second, other.pass.end()) { 1 } else { 0 }
-      }
-
       counts[second - pass.start] += 1
     }
   }

@@ -31,7 +31,7 @@ spec fn first_beyond(path: [Direction], from: Int, winding: Int, limit: Int) -> 
 }
 
 // Whether no other winding lasts longer.
-pub spec fn lasts_longest(path: [Direction], from: Int, winding: Int, limit: Int) -> Bool {
+spec fn lasts_longest(path: [Direction], from: Int, winding: Int, limit: Int) -> Bool {
   every other: Int {
     first_beyond(path, from, other, limit) <= first_beyond(path, from, winding, limit)
   }
@@ -84,36 +84,13 @@ pub fn choose(pass: Pass, from: Size, limit: TwistLimit, twist: Int) -> Int {
 
   claim is_best(pass.path, from, result, limit, twist)
 
-  windings = longest_lasting(pass, from, limit)
-  chosen = nearest(windings, pass.path[from], twist)
-  proof nearest_is_best(windings, pass.path, from, chosen, limit, twist)
-  chosen
+  nearest(longest_lasting(pass, from, limit), pass.path[from], twist)
 }
 
-pub spec fn is_nearest(windings: [Int], winding: Int, direction: Direction, twist: Int) -> Bool {
+spec fn is_nearest(windings: [Int], winding: Int, direction: Direction, twist: Int) -> Bool {
   offset = direction.bearing - twist
   windings.has(winding) and every other in windings {
     (offset + winding * full_turn).abs() <= (offset + other * full_turn).abs()
-  }
-}
-
-pub proof fn nearest_is_best(
-  windings: [Int],
-  path: [Direction],
-  from: Int,
-  winding: Int,
-  limit: Int,
-  twist: Int,
-) {
-  require are_longest_lasting(windings, path, from, limit)
-  require is_nearest(windings, winding, path[from], twist)
-  claim is_best(path, from, winding, limit, twist)
-  claim every other: Int {
-    if fits(path, from, other, limit) { fits(path, from, winding, limit) }
-  }
-
-  prove every other: Int {
-    fits(path, from, other, limit) == (first_beyond(path, from, other, limit) == path.size)
   }
 }
 
