@@ -1,93 +1,13 @@
 // Decides which pass has the dish.
-import ./booking { Booking, can_meet, can_meet_in_time, can_still_meet }
+import ./booking { Booking, can_meet, can_meet_in_time }
 import ./clock { Time, last_time }
-import ./course { Course, begins_well, continues, is_current, moved_on }
-import ./dish { Dish, is_one_second_on }
-import ./pass { Pass }
+import ./course { Course, is_current, moved_on }
+import ./dish { Dish }
+import ./duty {
+  Duty, is_booked, is_for_dish, is_holding, is_on_time, is_recent, is_safe_until, is_soonest,
+  is_steered, leaves_time, outranks,
+}
 import ./schedule { Schedule }
-
-// `course` is for the pass that has the dish. That pass `was_called` if the dish left another early
-// for it, and then it counts as up for as long as it keeps the dish. If only the clock moves, the
-// decision is sure to stand before `review_at`, so most seconds needn't look at the schedule.
-pub data Duty { course: Course? = none, was_called: Bool = false, review_at: Int = 0 }
-
-pub spec fn outranks(booking: Booking, pass: Pass, now: Time) -> Bool {
-  booking.pass.rank() > pass.rank() and booking.wants_dish(now)
-}
-
-// Whether the course is for a pass that's booked, and doesn't set before `until`.
-pub spec fn is_booked(course: Course, schedule: Schedule, now: Time, until: Int) -> Bool {
-  any booking in schedule.bookings {
-    course.pass == booking.pass
-      and course.is_for(booking, now)
-      and booking.wants_dish(now)
-      and until <= booking.set
-  }
-}
-
-// Whether the dish could still be on time for every higher pass after a second on the course.
-pub spec fn leaves_time(course: Course, schedule: Schedule, now: Time, dish: Dish) -> Bool {
-  every other in schedule.bookings {
-    if outranks(other, course.pass, now) {
-      can_meet(other, moved_on(course, dish), other.rise - now - 1)
-    }
-  }
-}
-
-// Whether no higher pass can call before `until`, even if the dish turns away from it all the
-// while.
-pub spec fn is_safe_until(
-  until: Int,
-  pass: Pass,
-  schedule: Schedule,
-  now: Time,
-  dish: Dish,
-) -> Bool {
-  every other in schedule.bookings {
-    if outranks(other, pass, now) { can_meet(other, dish, other.rise - now - 2 * (until - now)) }
-  }
-}
-
-// Whether no pass is up, or is to rise, before this one is.
-pub spec fn is_soonest(rise: Int, schedule: Schedule, now: Time) -> Bool {
-  every other in schedule.bookings {
-    if other.wants_dish(now) { rise <= max(other.rise, now) }
-  }
-}
-
-// Whether `held` was decided for this dish, in this second or the one before.
-pub spec fn is_recent(held: Duty, schedule: Schedule, now: Time, dish: Dish) -> Bool {
-  course = held.course else return true
-  course.limit == dish.limits.twist
-    and (is_current(course, now) or is_current(course, now - 1))
-    and every booking in schedule.bookings {
-      if booking.pass.name == course.pass.name { booking.pass == course.pass }
-    }
-}
-
-pub spec fn is_for_dish(schedule: Schedule, dish: Dish) -> Bool {
-  every booking in schedule.bookings { booking.limit == dish.limits.twist }
-}
-
-// Whether the course is the one from before, kept up, or else begins the best way around.
-pub spec fn is_steered(course: Course?, before: Course?, now: Time, dish: Dish) -> Bool {
-  next = course else return true
-  if before is some(was)
-      and was.pass.name == next.pass.name
-      and max(was.rise, now) == max(next.rise, now) {
-    continues(next, was, dish)
-  } else {
-    begins_well(next, dish)
-  }
-}
-
-// Whether the pass had the dish, and is up or counts as up.
-pub spec fn is_holding(booking: Booking, held: Duty, now: Time) -> Bool {
-  held.course is some(course)
-    and course.is_for(booking, now)
-    and booking.wants_dish(now)
-    and (held.was_called or booking.rise <= now)
-}
 
 // Returns what the dish should do in the coming second. `held` is what it has been doing.
 pub fn decide(schedule: Schedule, held: Duty, now: Time, dish: Dish) -> Duty {
@@ -139,58 +59,6 @@ pub fn decide(schedule: Schedule, held: Duty, now: Time, dish: Dish) -> Duty {
     booking = first_caller(schedule, course, held, now, dish) else return duty
     was_called = true
   }
-}
-
-pub proof fn is_on_time(course: Course, until: Int, schedule: Schedule, now: Time, dish: Dish) {
-  require course.limit == dish.limits.twist and until > now
-  require is_safe_until(until, course.pass, schedule, now, dish)
-  claim leaves_time(course, schedule, now, dish)
-
-  prove every other in schedule.bookings {
-    if outranks(other, course.pass, now) {
-      can_meet(other, moved_on(course, dish), other.rise - now - 1)
-    }
-  } by {
-    can_still_meet(
-      other,
-      dish,
-      moved_on(course, dish),
-      other.rise - now - 2 * (until - now),
-      other.rise - now - 1,
-    )
-  }
-}
-
-pub proof fn stays_safe(
-  until: Int,
-  pass: Pass,
-  schedule: Schedule,
-  now: Time,
-  dish: Dish,
-  next: Dish,
-) {
-  require now < last_time
-    and is_one_second_on(next, dish)
-    and is_safe_until(until, pass, schedule, now, dish)
-  claim is_safe_until(until, pass, schedule, now + 1, next)
-
-  prove every other in schedule.bookings {
-    if outranks(other, pass, now + 1) {
-      can_meet(other, next, other.rise - (now + 1) - 2 * (until - (now + 1)))
-    }
-  } by {
-    can_still_meet(
-      other,
-      dish,
-      next,
-      other.rise - now - 2 * (until - now),
-      other.rise - (now + 1) - 2 * (until - (now + 1)),
-    )
-  }
-}
-
-fn Duty.is_for(self, booking: Booking, now: Time) -> Bool {
-  @course is some(course) and course.is_for(booking, now)
 }
 
 // A pass that gets the dish, or gets it back, has its way around chosen afresh.

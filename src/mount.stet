@@ -4,10 +4,11 @@ import ./booking { Booking, can_meet, is_timed_by }
 import ./clock { Time, horizon, last_time }
 import ./course { can_follow, is_current, twist_on }
 import ./dish { Dish, Limits }
-import ./handover {
+import ./duty {
   Duty, is_booked, is_for_dish, is_holding, is_on_time, is_recent, is_safe_until, is_soonest,
   is_steered, leaves_time, stays_safe,
 }
+import ./handover
 import ./pass { Pass }
 import ./refusal { Refusal }
 import ./schedule { Schedule, can_book }
