@@ -169,7 +169,11 @@ proof fn steps_are_small(turn: Int, second: Int, seconds: Int) {
 
 pub fn Pass.end(self) -> Int { @start + @path.size - 1 }
 
-// A pass without a priority comes before all that have one.
-pub fn Pass.rank(self) -> Int { @priority else 10 }
+pub fn Pass.rank(self) -> Int {
+  // A pass without a priority comes before all that have one.
+  claim if @priority is some(number) { result == number } else { result > 9 }
+
+  @priority else 10
+}
 
 pub fn Pass.direction_at(self, time: Int) -> Direction { @path[time - @start] }

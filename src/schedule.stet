@@ -12,7 +12,8 @@ const max_under_way = 16
 pub type Schedule { pub readonly bookings: List<Frozen<Booking>> = [] }
   // Passes are in order of start, and then of name.
   claim every later in 0..@bookings.size, earlier in 0..later {
-    is_listed_before(@bookings[earlier].pass, @bookings[later].pass)
+    (first, second) = (@bookings[earlier].pass, @bookings[later].pass)
+    first.start <= second.start and if first.start == second.start { first.name < second.name }
   }
   // A pass without a priority overlaps nothing.
   claim every later in 0..@bookings.size, earlier in 0..later {
