@@ -6,10 +6,13 @@ The ticket on priorities left these open, so they were decided here. Each is the
 - **Does a pass's hidden end count in choosing its way around?** The part after its setting does.
   The way is chosen from the rising point to the pass's last point, so a skyline that's lowered in
   the middle of a pass forces no unwind (rule 2). The dish may then take the further of two ways that
-  both last until the setting.
+  both last until the setting: with `skyline 260,360,40`, `pass a priority=1 100,170,30 250,320,30`
+  begins at -190° and not 170°.
 - **Should a pass that the dish left early for keep it from an equal that rises sooner?** It does,
   since it counts as up and the dish keeps the one that it has. That goes for two passes without a
-  priority too, so booking a pass of priority 1 can cost one of them all of its time.
+  priority too, so booking a pass of priority 1 can cost one of them all of its time. After
+  `pass near 200,0,30 205,0,30` and `pass far 210,120,30 300,120,30`, both are followed. With
+  `pass base priority=1 100,0,30 200,0,30` too, the dish leaves for far at 190, and near is `busy`.
 - **What if a skyline hides the pass that's being followed, so that it has yet to rise?** The dish
   decides afresh, as it does when a rising that it's waiting for is moved.
 
@@ -28,7 +31,7 @@ The ticket on priorities left these open, so they were decided here. Each is the
    would leave it late for one.
 10. No second is covered for two passes, and `plan`, `gaps`, `timeline` and what then happens all
     agree.
-11. Priorities, risings and handovers change no answer where no pass has a priority.
+11. Priorities, risings and handovers change no answer if no pass has been given a priority.
 
 ## Other rules
 - An angle that needs more than three decimals is refused, and not rounded.

@@ -1,8 +1,9 @@
 # Outback Tracking Dish
 
 A TCP server that plays a satellite dish's mount, for the people writing its scheduler. You upload
-passes and a skyline. The mount chooses which way around to begin each pass, predicts the gaps in
-coverage, and reports pointing error, signal and stowing for wind as you move its clock.
+passes and a skyline. The mount shares the dish among passes by their priorities, chooses which way
+around to begin each, predicts the gaps in coverage, and reports pointing error, signal and stowing
+for wind as you move its clock.
 
     stet build
     tmp/main --listen 127.0.0.1:9000
@@ -50,19 +51,20 @@ are degrees, with up to three decimals. Azimuth is 0 to 360, clockwise from nort
 
 | Request | What it does |
 |-|-|
-| `pass NAME TIME,AZIMUTH,ELEVATION …` | Books a pass of two or more points. Between them the satellite moves steadily, the shorter way around, or clockwise for exactly half a turn. Passes can't overlap. |
+| `pass NAME TIME,AZIMUTH,ELEVATION …` | Books a pass of two or more points. Between them the satellite moves steadily, the shorter way around, or clockwise for exactly half a turn. It can't overlap another. |
+| `pass NAME priority=N TIME,AZIMUTH,ELEVATION …` | Books a pass with a priority, from 1 (lowest) to 9. Such passes may overlap one another, up to 16 in any second. |
 | `cancel NAME` | Removes a pass, even one that has begun. |
-| `passes` | Lists `pass NAME START END` for each pass that hasn't ended. |
+| `passes` | Lists `pass NAME START END` for each pass that hasn't ended, by start and then name. A row ends with `priority=N` if the pass has one. |
 | `skyline FROM,TO,HEIGHT …` | Replaces the skyline. Each obstacle runs clockwise between two azimuths, and `0,360,5` goes all the way around. With none, the horizon is flat. |
-| `plan NAME` | Predicts the rest of a pass: `begin TIME TWIST`, an `unwind TIME TWIST` for each change to another way around that isn't over yet, and then its gaps. |
+| `plan NAME` | Predicts the rest of a pass: in order of time, a `begin TIME TWIST` for each time that the dish comes to follow it and an `unwind TIME TWIST` for each change to another way around that isn't over yet, and then its gaps. |
 | `gaps FROM UNTIL` | Predicts the gaps in a span of time, as `gap FROM UNTIL REASON`. Neither includes the second that begins at its UNTIL. |
 | `timeline FROM UNTIL` | Predicts each unbroken stretch of following one pass, cut to the span, as `follow NAME FROM UNTIL COVERED`. COVERED counts the seconds with a link. It ends `ok stretches=N covered=TOTAL`. |
 | `wind KMH` | Sets the wind. At 70 the dish stows, pointing straight up, until the wind has been below 50 for 300 seconds. |
 | `advance SECONDS` | Runs the mount for that long. |
-| `status` | Reports where the dish is, and its link for the coming second. A value that doesn't apply is `-`. |
+| `status` | Reports where the dish is, the pass that has it, and its link for the coming second. In a stow, the pass is the first one listed. A value that doesn't apply is `-`. |
 | `reset [TIME]` | Starts afresh, facing north and straight up, with the clock at TIME or 0. A Unix time will do. |
 
-The mode is `idle`, `preparing` (for a pass that hasn't begun), `tracking`, `unwinding`, `stowing`
+The mode is `idle`, `preparing` (for a pass that hasn't risen), `tracking`, `unwinding`, `stowing`
 or `stowed`. The signal is a signal-to-noise ratio, from 15 dB on target to 12 dB at 1° off, beyond
 which the link is lost. The transmitter is on only while there's a link. A gap's reason, which is
 the status's `outage`, is one of these:
@@ -71,12 +73,42 @@ the status's `outage`, is one of these:
 |-|-|
 | `no_pass` | No pass is under way. |
 | `wind` | The dish is stowing or stowed. |
-| `skyline` | The satellite or the dish's aim is behind an obstacle. |
+| `skyline` | The satellite or the dish's aim is behind an obstacle. If the dish follows no pass, every satellite that's under way is. |
+| `handover` | The dish follows no pass, though a satellite is in view: it has left early for a higher one. |
+| `busy` | Only in a plan: its satellite is in view, but the dish isn't following it. |
 | `unwinding` | The dish is turning back from its twist limit. |
 | `slewing` | The dish is too slow: it's late for the pass, or the satellite has outrun it, as one can overhead. |
 
 A pass, `gaps` or `timeline` can span a day, and has to end within 14 days. One `advance` can cover
 14 days. The mount holds 10,000 passes and 1,000 obstacles.
+
+## Sharing the dish
+    > pass low priority=1 100,90,30 400,120,30
+    ok
+    > pass high priority=9 200,220,30 260,226,30
+    ok
+    > timeline 0 500
+    follow low 100 179 79
+    follow high 200 260 60
+    follow low 260 400 120
+    ok stretches=3 covered=259
+
+**Rising and setting.** A pass with a priority is *up* from the first second in which the skyline
+doesn't hide it through the last, even behind obstacles in between. The dish waits at the rising
+point, chooses its way around from there, and is free at the setting. A pass without a priority is up
+throughout, and is higher than 9. The dish *follows* a pass when it has it and the pass has risen.
+Until then the status has no pointing error.
+
+**Who gets the dish.** The highest of the passes that are up does. Among equals the dish keeps the
+one that it has, or else takes the last to set, and then the first by name. With none up, it prepares
+for the next to rise, with ties settled likewise. A pass that gets the dish back has its way around
+chosen afresh. Bookings, cancels and skylines take effect at once, and if a skyline moves the rising
+that the dish is waiting for, it decides afresh.
+
+**Leaving early.** The dish leaves a pass, or its wait for one, for a higher one as soon as another
+second would keep it from being exactly at that one's rising point as it rises. That pass then counts
+as up for as long as it keeps the dish. If several call at once, the highest wins, then the first to
+rise, and then as above. The dish never leaves early for an equal.
 
 ## What's proved, and what's tested
 These are proved of the mount, for every input:
@@ -84,13 +116,24 @@ These are proved of the mount, for every input:
   motors can. Unless it has to stow, it heads for the satellite at full speed, the way around that
   it chose.
 - **The way around.** When the mount takes up a pass, if any way can follow the rest of it without
-  unwinding, the mount takes such a way, and the pass's plan gives such a way and no unwind. The
-  mount keeps its way until the limit forces an unwind, or the pass ends or is interrupted. Each time
-  that it chooses, it takes the way that lasts longest, and of those the nearest. A plan has no way
-  around only if the dish will be stowed until the pass ends. The choice ignores the skyline,
-  and takes each exact half turn to be clockwise, so it may not lose the fewest seconds.
+  unwinding, the mount takes such a way, and the pass's plan gives such a way and no unwind from it.
+  The mount keeps its way until the limit forces an unwind, or the pass ends or is interrupted. Each
+  time that it chooses, it takes the way that lasts longest, and of those the nearest. The choice is
+  made from the rising point on, but otherwise ignores the skyline, and takes each exact half turn
+  to be clockwise, so it may not lose the fewest seconds.
+- **Rising and setting.** A pass with a priority is up from the first second in which the present
+  skyline doesn't hide it through the last.
+- **Who gets the dish.** The dish never spends a second on a pass while a higher one is up, or if
+  that second would leave it late for one. As the clock runs, it leaves a pass that's up only for a
+  higher one. It never has a pass that has set, and unless it's stowed it has some pass whenever one
+  is up or yet to rise. Unless it left early, it waits only when none is up, and for the next to rise.
+  If no pass has been given a priority, it follows whichever is under way, unless it's stowed.
 - **A plan's rows.** Each `begin` or `unwind` is a way around that the mount will be on, and each
-  `unwind` is under way or still to come.
+  `unwind` is under way or still to come. A plan has no such row just if the dish never comes to
+  follow its pass.
+- **Timelines.** Stretches never overlap, and are in order. They are exactly the seconds in which the
+  dish will follow each pass if the mount is only advanced, and each counts its seconds with a link.
+  A plan covers only seconds in which its pass is followed, so no second is covered for two.
 - **The satellite's path.** It goes through each uploaded point, moves steadily to the next the
   shorter way around, and never jumps at north.
 - **The skyline.** The transmitter is silent for any second in which the dish points below the
@@ -101,8 +144,9 @@ These are proved of the mount, for every input:
   gives, and the transmitter is on if none does.
 - **Gaps.** The gaps of `gaps` and of `plan` never overlap, and are in order. They are exactly the
   seconds that will have no link if the mount is only advanced, with the reasons that it will give.
-- **Booking.** Passes stay in order, and never overlap or share a name. A valid pass is accepted,
-  and stays booked until it ends or is canceled, or the mount is reset.
+- **Booking.** Passes stay in order, and never share a name. One without a priority overlaps nothing,
+  and at most 16 are under way at once. A valid pass is accepted, and stays booked until it ends or is
+  canceled, or the mount is reset.
 
 The proofs begin with a request that has been parsed, and stop at the values that go into its reply.
 They take the pointing error as it's worked out, and say nothing of a request that panics. The ranges
@@ -114,7 +158,10 @@ These are only tested:
 - Pointing error and signal.
 - The mode, and when an unwind is over, which decides whether a gap is `unwinding` or `slewing`.
 - That a pass that has to be unwound gets the fewest unwinds possible.
-- That a plan lists every unwind, once and in order.
+- That a plan lists every begin and unwind, once and in order.
+- How ties are settled, which of several passes that call gets the dish, and that the dish leaves no
+  sooner than it has to.
+- Which pass a status names.
 - That the dish stays where it is when it has no pass.
 - Several clients at once, and the largest requests.
 
