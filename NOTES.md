@@ -1,20 +1,10 @@
 # Notes
 
 ## Open questions
-The ticket on priorities left these open, so they were decided here. Each is the owner's to overrule.
-
-- **Does a pass's hidden end count in choosing its way around?** The part after its setting does.
-  The way is chosen from the rising point to the pass's last point, so a skyline that's lowered in
-  the middle of a pass forces no unwind (rule 2). The dish may then take the further of two ways that
-  both last until the setting: with `skyline 260,360,40`, `pass a priority=1 100,170,30 250,320,30`
-  begins at -190° and not 170°.
-- **Should a pass that the dish left early for keep it from an equal that rises sooner?** It does,
-  since it counts as up and the dish keeps the one that it has. That goes for two passes without a
-  priority too, so booking a pass of priority 1 can cost one of them all of its time. After
-  `pass near 200,0,30 205,0,30` and `pass far 210,120,30 300,120,30`, both are followed. With
-  `pass base priority=1 100,0,30 200,0,30` too, the dish leaves for far at 190, and near is `busy`.
-- **What if a skyline hides the pass that's being followed, so that it has yet to rise?** The dish
-  decides afresh, as it does when a rising that it's waiting for is moved.
+- **May a carrier be sent below the skyline, or in a stow?** It isn't. The ticket on the carrier says
+  only that the transmitter needs no link, and doesn't name rules 3 and 6, so they still hold. The
+  request is accepted and its time runs, but `status` has `transmitter=off` for each such second. So
+  a test can be silent for some or all of its time, as after `wind 70` and `carrier 60`.
 
 ## Rules that must always hold
 1. The cable twist never passes its limit.
@@ -32,6 +22,8 @@ The ticket on priorities left these open, so they were decided here. Each is the
 10. No second is covered for two passes, and `plan`, `gaps`, `timeline` and what then happens all
     agree.
 11. Priorities, risings and handovers change no answer if no pass has been given a priority.
+12. A carrier never outlasts the time that was asked for.
+13. A carrier changes no answer but the `transmitter` of `status`.
 
 ## Other rules
 - An angle that needs more than three decimals is refused, and not rounded.
@@ -45,6 +37,8 @@ The ticket on priorities left these open, so they were decided here. Each is the
 - Whether the dish would be late for a pass is judged by the way around that it would choose from
   where it will be in a second. If turning to that pass would make it late for a higher one, it goes
   to the higher one.
+- If a skyline hides the pass that's being followed, so that it has yet to rise, the dish decides
+  afresh.
 - A stowed dish has no pass, so after a stow it has none to keep among equals.
 - A satellite that's exactly half a turn from its next point goes clockwise, even if only the other
   way avoids an unwind. Points are joined by azimuth and elevation, and not across the sky, so a pass
@@ -52,6 +46,9 @@ The ticket on priorities left these open, so they were decided here. Each is the
 - A pass "can be followed" if its exact azimuth stays within the twist limit. Such a way around wins
   even if the dish can't reach it in time. The turning speed and the next pass don't affect the way,
   and the skyline only sets the rising point that it's chosen from.
+- A way around is chosen from the rising point to the pass's last point, even if its end is hidden,
+  so that lowering the skyline forces no unwind. With `skyline 260,360,40`,
+  `pass a priority=1 100,170,30 250,320,30` begins at -190°, though 170° would last until it sets.
 - If several ways around need no unwinding, the dish takes the nearest. If none will do, it takes
   the one that lasts longest, and unwinds only on reaching the limit. That gives the fewest unwinds,
   though not always the fewest lost seconds.
@@ -69,6 +66,9 @@ The ticket on priorities left these open, so they were decided here. Each is the
 - If a second has several reasons for a gap, the first of these is given: no pass, wind, a hidden
   satellite, a handover (`busy` in a plan), unwinding, slewing, a hidden aim. A new gap begins when
   the reason changes.
+- Only the dish's own aim decides whether the skyline silences a carrier, so one is sent while just
+  the satellite is hidden. The aim is blocked for a second by the same rule as for a link.
+- A carrier's `until` may be past the last time that the clock can reach.
 - A caller may send requests without waiting for each reply, but has to read as it goes. One that
   sends megabytes first is stalled, and is cut off after a minute.
 - A connection that's silent for an hour is closed.
