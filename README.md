@@ -110,6 +110,12 @@ second would keep it from being exactly at that one's rising point as it rises. 
 as up for as long as it keeps the dish. If several call at once, the highest wins, then the first to
 rise, and then as above. The dish never leaves early for an equal.
 
+**Warning: a pass that the dish left early for keeps the dish from an equal that rises sooner,** even
+if neither has a priority. So booking a pass of priority 1 can cost one without a priority all of its
+time. After `pass near 200,0,30 205,0,30` and `pass far 210,120,30 300,120,30`, both are followed. With
+`pass base priority=1 100,0,30 200,0,30` too, the dish leaves for far at 190, and near is `busy`
+throughout.
+
 ## What's proved, and what's tested
 These are proved of the mount, for every input:
 - **The dish.** The cable twist never passes its limit, and the dish never turns faster than its
