@@ -60,14 +60,15 @@ are degrees, with up to three decimals. Azimuth is 0 to 360, clockwise from nort
 | `gaps FROM UNTIL` | Predicts the gaps in a span of time, as `gap FROM UNTIL REASON`. Neither includes the second that begins at its UNTIL. |
 | `timeline FROM UNTIL` | Predicts each unbroken stretch of following one pass, cut to the span, as `follow NAME FROM UNTIL COVERED`. COVERED counts the seconds with a link. It ends `ok stretches=N covered=TOTAL`. |
 | `wind KMH` | Sets the wind. At 70 the dish stows, pointing straight up, until the wind has been below 50 for 300 seconds. |
+| `carrier SECONDS` | Sends a test carrier for 0 to 600 seconds, in place of any earlier one, and replies `ok until=TIME`. |
 | `advance SECONDS` | Runs the mount for that long. |
 | `status` | Reports where the dish is, the pass that has it, and its link for the coming second. In a stow, the pass is the first one listed. A value that doesn't apply is `-`. |
 | `reset [TIME]` | Starts afresh, facing north and straight up, with the clock at TIME or 0. A Unix time will do. |
 
 The mode is `idle`, `preparing` (for a pass that hasn't risen), `tracking`, `unwinding`, `stowing`
 or `stowed`. The signal is a signal-to-noise ratio, from 15 dB on target to 12 dB at 1° off, beyond
-which the link is lost. The transmitter is on only while there's a link. A gap's reason, which is
-the status's `outage`, is one of these:
+which the link is lost. The transmitter is `on` while there's a link, `carrier` while it's on for a
+test alone, and else `off`. A gap's reason, which is the status's `outage`, is one of these:
 
 | Reason | |
 |-|-|
@@ -81,6 +82,15 @@ the status's `outage`, is one of these:
 
 A pass, `gaps` or `timeline` can span a day, and has to end within 14 days. One `advance` can cover
 14 days. The mount holds 10,000 passes and 1,000 obstacles.
+
+## A test carrier
+After `carrier SECONDS` the transmitter needs no link, up to but not including the second that begins
+at `until`. So a test can run while the dish is idle, preparing or off target. `carrier 0` ends it,
+and so does `reset`. A carrier isn't a link: it brings no signal, ends no gap, covers no second and
+doesn't move the dish.
+
+**The skyline and the wind still silence it.** The status has `transmitter=off` for any second in which
+the dish points below the skyline, and throughout a stow. The test's time runs all the same.
 
 ## Sharing the dish
     > pass low priority=1 100,90,30 400,120,30

@@ -1,6 +1,7 @@
 // Parses a request, and checks the range of each number in it.
 import ./angle { Azimuth, Elevation }
 import ./clock { Time }
+import ./mount { CarrierSeconds }
 import ./pass { Pass, Point, Priority }
 import ./refusal { Refusal }
 import ./skyline { Obstacle, Skyline }
@@ -17,6 +18,7 @@ pub type Command =
   | passes
   | set_skyline(skyline: Frozen<Skyline>)
   | set_wind(speed: WindSpeed)
+  | set_carrier(seconds: CarrierSeconds)
   | gaps(from: Time, until: Time)
   | timeline(from: Time, until: Time)
   | plan(name: Text)
@@ -30,6 +32,7 @@ type Verb =
   | passes
   | skyline
   | wind
+  | carrier
   | gaps
   | timeline
   | plan
@@ -49,6 +52,7 @@ pub fn parse(line: [u8]) -> Command fails Refusal {
     (:skyline, obstacles) =>
       :set_skyline(Frozen.of(Skyline.new(obstacles.map(word => parse_obstacle(word)))))
     (:wind, [speed]) => :set_wind(parse_wind_speed(speed))
+    (:carrier, [seconds]) => :set_carrier(parse_carrier_seconds(seconds))
     (:gaps, [from, until]) => :gaps(parse_time(from), parse_time(until))
     (:timeline, [from, until]) => :timeline(parse_time(from), parse_time(until))
     (:plan, [name]) => :plan(parse_name(name))
@@ -73,6 +77,10 @@ fn parse_time(word: Str) -> Time {
 
 fn parse_wind_speed(word: Str) -> WindSpeed {
   WindSpeed.of(word.to_int() else fail Refusal.bad_wind) else fail Refusal.bad_wind
+}
+
+fn parse_carrier_seconds(word: Str) -> CarrierSeconds {
+  CarrierSeconds.of(word.to_int() else fail Refusal.bad_carrier) else fail Refusal.bad_carrier
 }
 
 fn parse_azimuth(word: Str) -> Azimuth {

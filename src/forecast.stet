@@ -85,7 +85,7 @@ pub fn timeline_between(mount: Mount, from: Time, until: Time) -> Timeline fails
 
     if ahead.now >= from {
       match ahead.followed() {
-        some(pass) => stretches.record(pass.name, link.is_transmitting(ahead))
+        some(pass) => stretches.record(pass.name, link.outage(ahead) is none)
         none => stretches.skip()
       }
     }

@@ -102,7 +102,7 @@ fn watch(edit mount: Mount, seconds: Int, limit: Limit, sheds: [Shed]) {
     gaps_now = predicted.filter(gap => gap.from <= mount.now < gap.until)
     expect gaps_now.size <= 1 and gaps_now.first()?.outage == outage
 
-    (before, was_transmitting) = (mount.dish, link.is_transmitting(mount))
+    (before, was_transmitting) = (mount.dish, link.transmitter(mount) is not :off)
     mount.advance(1)
     (turn, climb) = (mount.dish.twist - before.twist, mount.dish.elevation - before.elevation)
     expect mount.dish.twist.abs() <= limit * 10_000

@@ -1,4 +1,4 @@
-// Decides whether the link is up, and so the transmitter on, for the second that's about to run.
+// Decides whether there's a link, and what the transmitter does, in the second that's about to run.
 import ./angle { degree }
 import ./beam
 import ./booking { is_in_view }
@@ -9,6 +9,9 @@ import ./skyline { Skyline, Sweep, is_below, is_hidden }
 
 // Why there is no link. A plan gives `busy`, and never `handover`.
 pub type Outage = no_pass | wind | skyline | handover | busy | unwinding | slewing
+
+// It's `on` with a link, and sends a `carrier` for a test alone.
+pub type Transmitter = off | on | carrier
 
 spec fn aim_of(dish: Dish) -> Direction {
   Direction { bearing: dish.twist, elevation: dish.elevation }
@@ -67,8 +70,11 @@ pub fn outage(mount: Mount) -> Outage? {
   }
 
   // A dish that lags a little can still face a shed that the satellite has cleared.
-  dish_sweep = Sweep.between((dish.twist, dish.elevation), (next.twist, next.elevation))
-  if mount.skyline.blocks(dish_sweep) { :skyline } else { none }
+  if mount.skyline.blocks(sweep_of(dish, next)) { :skyline } else { none }
+}
+
+fn sweep_of(dish: Dish, next: Dish) -> Sweep {
+  Sweep.between((dish.twist, dish.elevation), (next.twist, next.elevation))
 }
 
 // Returns why there's no link with one pass, which is under way.
@@ -87,9 +93,9 @@ pub fn outage_for(mount: Mount, pass: Pass) -> Outage? {
 
 spec fn is_between(value: Int, a: Int, b: Int) -> Bool { a <= value <= b or b <= value <= a }
 
-pub fn is_transmitting(mount: Mount) -> Bool {
+pub fn transmitter(mount: Mount) -> Transmitter {
   // The transmitter is silent if the dish points below the skyline at any moment of the second.
-  claim if result {
+  claim if result is not :off {
     every twist: Int, elevation: Int {
       if is_between(twist, mount.dish.twist, mount.next_dish().twist)
           and is_between(elevation, mount.dish.elevation, mount.next_dish().elevation) {
@@ -99,12 +105,17 @@ pub fn is_transmitting(mount: Mount) -> Bool {
   }
 
   // It's silent in high wind, and through the wait that follows.
-  claim if mount.wind.speed >= 70 or mount.wind.requires_stow(mount.now) { not result }
+  claim if mount.wind.speed >= 70 or mount.wind.requires_stow(mount.now) { result is :off }
 
   // It's on whenever there's no reason for a gap.
-  claim result == (outage(mount) is none)
+  claim (result is :on) == (outage(mount) is none)
 
-  outage(mount) is none
+  if outage(mount) is none { return :on }
+
+  // A carrier needs no link, but the wind and the skyline still silence it. The outage doesn't say
+  // whether they do, since it gives only the first reason.
+  if mount.now >= mount.carrier_until or mount.must_stow() { return :off }
+  if mount.skyline.blocks(sweep_of(mount.dish, mount.next_dish())) { :off } else { :carrier }
 }
 
 // Returns none until the pass rises, or in a stow until it starts.

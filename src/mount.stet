@@ -17,8 +17,10 @@ import ./wind { Wind, WindSpeed, is_stow_due, is_waiting }
 
 pub type Mode = idle | preparing | tracking | unwinding | stowing | stowed
 
+pub type CarrierSeconds = Int where 0 <= it <= 600
+
 // `duty` is dropped while the dish is stowed, so that it's decided afresh. `steer` keeps it up to
-// date after each change.
+// date after each change. A test carrier is asked for in each second before `carrier_until`.
 pub type Mount {
   pub readonly now: Time,
   pub readonly dish: Dish,
@@ -26,6 +28,7 @@ pub type Mount {
   pub readonly skyline: Frozen<Skyline> = Frozen.of(Skyline.flat()),
   pub readonly wind: Wind = Wind.calm(),
   pub readonly duty: Duty = Duty {},
+  pub readonly carrier_until: Int = 0,
 }
   claim if @duty.course is some(course) { course.limit == @dish.limits.twist }
   claim every booking in @schedule.bookings { booking.pass.end() > @now }
@@ -110,6 +113,8 @@ pub fn Mount.set_wind(edit self, speed: WindSpeed) {
   @wind.set_speed(speed, @now)
   steer(edit @duty, @schedule, @wind, @now, @dish)
 }
+
+pub fn Mount.set_carrier(edit self, seconds: CarrierSeconds) { @carrier_until = @now + seconds }
 
 // Only claims call this, as they can't call `tick`. To a proof, it's none if `tick` doesn't return.
 fn ticked(mount: Mount) -> Mount? {

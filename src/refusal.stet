@@ -23,6 +23,7 @@ pub table Refusal    | message: Str {
   bad_obstacle       | "an obstacle is FROM,TO,HEIGHT"
   too_many_obstacles | "a skyline can have at most 1000 obstacles"
   bad_wind           | "a wind speed is a whole number of km/h, from 0 to 500"
+  bad_carrier        | "a carrier lasts a whole number of seconds, from 0 to 600"
 }
 
 pub fn Refusal.reply(self) -> Text { "error {@name} {@message}\n" }

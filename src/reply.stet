@@ -19,7 +19,7 @@ pub fn status(mount: Mount) -> Text {
     "twist={angle.format(mount.dish.twist)}",
     "pointing_error={link.pointing_error(mount).map(error => angle.format(error)) else absent}",
     "signal={link.signal(mount).map(decibels => decibels.to_fixed(1)) else absent}",
-    "transmitter={if link.is_transmitting(mount) { "on" } else { "off" }}",
+    "transmitter={link.transmitter(mount).name}",
     "outage={link.outage(mount).map(outage => outage.name) else absent}",
     "wind={mount.wind.speed}",
   ]

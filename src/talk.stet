@@ -57,6 +57,10 @@ fn run(edit connection: listener.Connection, request: Command) -> Text {
     :passes => report(edit connection, mount => reply.passes(mount))
     :set_skyline(skyline) => change(mount => mount.set_skyline(skyline))
     :set_wind(speed) => change(mount => mount.set_wind(speed))
+    :set_carrier(seconds) => shared_state.change(Station, (mount, _) => {
+      mount.set_carrier(seconds)
+      "ok until={mount.carrier_until}\n"
+    })
     :gaps(from, until) =>
       report(edit connection, mount => reply.gaps(forecast.gaps_between(mount, from, until)))
     :timeline(from, until) => report(
