@@ -78,7 +78,21 @@ fn some_priority(edit rng: Rng) -> Int? {
   if rng.below(8) == 0 { none } else { one_of(edit rng, [1, 1, 2, 2, 5, 9]) }
 }
 
-pub fn some_exchange(edit rng: Rng, edit model: Model, has_priorities: Bool) -> Exchange {
+fn carrier(edit rng: Rng, edit model: Model) -> Exchange {
+  seconds = one_of(edit rng, [-1, 0, 1, 2, 10, 20, 40, 300, 600, 600, 601])
+  request = "carrier {seconds}"
+  if seconds < 0 or seconds > 600 { return Exchange { request, reply: "error bad_carrier" } }
+  model.carrier_seconds_left = seconds
+  Exchange { request, reply: "ok until={model.now + seconds}" }
+}
+
+pub fn some_exchange(
+  edit rng: Rng,
+  edit model: Model,
+  has_priorities: Bool,
+  has_carriers: Bool,
+) -> Exchange {
+  if has_carriers and rng.below(8) == 0 { return carrier(edit rng, edit model) }
   if has_priorities and rng.below(3) == 0 {
     name = "p{rng.below(8)}"
     priority = some_priority(edit rng)
@@ -110,13 +124,14 @@ pub fn some_exchange(edit rng: Rng, edit model: Model, has_priorities: Bool) -> 
   }
 }
 
-fn known_replies(has_priorities: Bool) -> Text {
+fn known_replies(has_priorities: Bool, has_carriers: Bool = false) -> Text {
   var replies = ""
   for seed in 0..known_seeds {
     var rng = random.new(u64(seed))
     var mount = some_mount(edit rng)
     for _ in 0..run_size {
-      replies.add("{some_exchange(edit rng, edit mount, has_priorities).reply}\n{mount.status()}\n")
+      exchange = some_exchange(edit rng, edit mount, has_priorities, has_carriers)
+      replies.add("{exchange.reply}\n{mount.status()}\n")
       replies.add("{mount.timeline(mount.now + 1, mount.now + 100)}\n")
     }
   }
@@ -146,4 +161,13 @@ test "with priorities, the known seeds reach passes that share the dish" {
   }
 
   expect replies.contains("outage=handover") and replies.contains(" handover\n")
+}
+
+test "the known seeds reach a carrier in each kind of gap but a stow" {
+  replies = known_replies(has_priorities: true, has_carriers: true)
+  for reason in "no_pass skyline handover unwinding slewing".words() {
+    expect replies.contains("transmitter=carrier outage={reason}")
+  }
+
+  expect replies.contains("bad_carrier") and not replies.contains("transmitter=carrier outage=wind")
 }

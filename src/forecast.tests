@@ -1,6 +1,7 @@
 // Generated passes and weather, checked against plain models that share no code with the mount.
 import ./dish { Limits }
 import ./link { Outage }
+import ./mount { CarrierSeconds }
 import ./pass { Pass, Point }
 import ./skyline { Obstacle, Skyline }
 
@@ -83,7 +84,13 @@ test "a satellite that circles four times from north takes four unwinds" {
 type Wind = calm | fresh | gale
 data Shed { from: Tens, to: Tens, height: Height }
 
-type Step = book(Pause, Track) | cancel_next | build(List<Shed>) | blow(Wind) | wait(Pause)
+type Step =
+  | book(Pause, Track)
+  | cancel_next
+  | build(List<Shed>)
+  | blow(Wind)
+  | carrier(CarrierSeconds)
+  | wait(Pause)
 
 fn is_hidden(sheds: [Shed], twist: Int, elevation: Int) -> Bool {
   sheds.any(shed => {
@@ -145,6 +152,7 @@ test "whatever callers do, the mount is safe and does as predicted" (
         :fresh => 60
         :gale => 70
       })
+      :carrier(seconds) => mount.set_carrier(seconds)
       :wait(pause) => watch(edit mount, pause * 10, limit, sheds)
     }
 

@@ -1036,7 +1036,7 @@ test "a carrier that's asked for as another client advances ends when its reply 
 }
 
 // Compares each reply with the model's, and the status and the timeline after it.
-fn compare_with_model(seed: u64, has_priorities: Bool) {
+fn compare_with_model(seed: u64, has_priorities: Bool, has_carriers: Bool = false) {
   var rng = random.new(seed)
   var mount = callers.some_mount(edit rng)
   settings: List<Text> = [
@@ -1052,7 +1052,7 @@ fn compare_with_model(seed: u64, has_priorities: Bool) {
 
   scenarios.run(main, settings: settings, () => {
     for _ in 0..callers.run_size {
-      exchange = callers.some_exchange(edit rng, edit mount, has_priorities)
+      exchange = callers.some_exchange(edit rng, edit mount, has_priorities, has_carriers)
       reply = ask(exchange.request)
       brief = if reply.words().list() is ["error", code, ..] { "error {code}" } else { reply }
       expect (exchange.request, brief) == (exchange.request, exchange.reply)
@@ -1079,4 +1079,12 @@ test "with priorities, every reply agrees with the model" (seed: u64) with scena
 
 test "with priorities, every reply agrees with the model in the known runs" with scenarios {
   compare_with_model(u64(each(0..callers.known_seeds)), has_priorities: true)
+}
+
+test "with carriers, every reply agrees with the model" (seed: u64) with scenarios {
+  compare_with_model(seed, has_priorities: true, has_carriers: true)
+}
+
+test "with carriers, every reply agrees with the model in the known runs" with scenarios {
+  compare_with_model(u64(each(0..callers.known_seeds)), has_priorities: true, has_carriers: true)
 }

@@ -39,6 +39,7 @@ pub data Model {
   sheds: List<Shed> = [],
   wind: Int = 0,
   calm_seconds_needed: Int = 0,
+  carrier_seconds_left: Int = 0,
   way: Way? = none,
   called: Text? = none,  // The flight that the dish left another early for.
 }
@@ -112,6 +113,7 @@ pub fn Model.tick(edit self) {
   if has_caught_up and edit @way is some(way) { way.is_unwinding = false }
   @dish = moved
   if @wind < 50 and @is_stowing() { @calm_seconds_needed -= 1 }
+  if @carrier_seconds_left > 0 { @carrier_seconds_left -= 1 }
   @now += 1
   now = @now
   @flights.retain(flight => flight.end() > now)
@@ -299,6 +301,10 @@ fn Model.mode(self) -> Text {
   if @way?.is_unwinding == true { "unwinding" } else { "tracking" }
 }
 
+fn Model.may_send_carrier(self) -> Bool {
+  @carrier_seconds_left > 0 and not @is_stowing() and not @is_hidden(@dish, @moved_dish())
+}
+
 pub fn Model.status(self) -> Text {
   named: read Flight? = if @is_stowing() { @flights.first() } else { @holder() }
   measured = if @is_stowing() and named is some(first) and first.start <= @now {
@@ -309,7 +315,7 @@ pub fn Model.status(self) -> Text {
 
   error = measured.map(flight => angle_between(@dish, @satellite(flight).0))
   link = if @outage() is some(reason) {
-    "signal=- transmitter=off outage={reason}"
+    "signal=- transmitter={if @may_send_carrier() { "carrier" } else { "off" }} outage={reason}"
   } else {
     off = F64(error else panic("a link has a satellite")) / 1000.0
     "signal={(15.0 - 3.0 * off * off).to_fixed(1)} transmitter=on outage=-"
