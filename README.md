@@ -153,11 +153,15 @@ These are proved of the mount, for every input:
 - **The satellite's path.** It goes through each uploaded point, moves steadily to the next the
   shorter way around, and never jumps at north.
 - **The skyline.** The transmitter is silent for any second in which the dish points below the
-  skyline, however briefly.
+  skyline, however briefly, and even during a test carrier.
 - **Wind.** From a wind of 70 km/h until it has been below 50 for 300 seconds, the dish heads
-  straight up at full speed, and doesn't transmit. The stow ends then.
+  straight up at full speed, and doesn't transmit, not even a carrier. The stow ends then.
 - **The link.** Each second gets the first reason for a gap that applies, in the order that NOTES.md
-  gives, and the transmitter is on if none does.
+  gives, and the transmitter is `on` just if none does.
+- **A carrier.** It never outlasts the time that was last asked for, and until then only the wind or
+  the skyline silences the transmitter. Now and later, the dish, the schedule, the mode, the pass, the
+  pointing error, the signal and each second's reason for a gap are the same with it as without, and
+  so is whether a booking or a cancel is refused.
 - **Gaps.** The gaps of `gaps` and of `plan` never overlap, and are in order. They are exactly the
   seconds that will have no link if the mount is only advanced, with the reasons that it will give.
 - **Booking.** Passes stay in order, and never share a name. One without a priority overlaps nothing,
@@ -178,6 +182,7 @@ These are only tested:
 - How ties are settled, which of several passes that call gets the dish, and that the dish leaves no
   sooner than it has to.
 - Which pass a status names.
+- That a carrier leaves a plan's `begin` and `unwind` rows as they were.
 - That the dish stays where it is when it has no pass.
 - Several clients at once, and the largest requests.
 

@@ -110,6 +110,13 @@ pub fn transmitter(mount: Mount) -> Transmitter {
   // It's on whenever there's no reason for a gap.
   claim (result is :on) == (outage(mount) is none)
 
+  // A carrier never outlasts its time, and until then only the wind or the skyline silences it.
+  claim if mount.now >= mount.carrier_until { result is not :carrier }
+  claim if mount.now < mount.carrier_until and result is :off {
+    mount.wind.requires_stow(mount.now)
+      or is_hidden(mount.skyline, aim_of(mount.dish), aim_of(mount.next_dish()))
+  }
+
   if outage(mount) is none { return :on }
 
   // A carrier needs no link, but the wind and the skyline still silence it. The outage doesn't say

@@ -54,6 +54,8 @@ pub type Mount {
   // Nothing but the wind or the clock begins or ends a stow.
   claim every method except [set_wind] { @wind == old @wind }
   claim every method except [set_skyline] { @skyline == old @skyline }
+  // Nothing but a new carrier moves the end of one.
+  claim every method except [set_carrier] { @carrier_until == old @carrier_until }
   claim every method except [book, cancel, set_skyline, tick, advance] {
     @schedule == old @schedule
   }
@@ -64,6 +66,7 @@ pub type Mount {
 pub fn Mount.new(limits: Limits, now: Time) -> Mount {
   claim result.now == now and result.dish.limits == limits
   claim every time: Time { not result.wind.requires_stow(time) }
+  claim result.carrier_until <= now
 
   Mount { now, dish: Dish.new(limits) }
 }
@@ -114,7 +117,15 @@ pub fn Mount.set_wind(edit self, speed: WindSpeed) {
   steer(edit @duty, @schedule, @wind, @now, @dish)
 }
 
-pub fn Mount.set_carrier(edit self, seconds: CarrierSeconds) { @carrier_until = @now + seconds }
+pub fn Mount.set_carrier(edit self, seconds: CarrierSeconds) {
+  claim @carrier_until == @now + seconds and is_same_but_for_carrier(self, old self)
+
+  @carrier_until = @now + seconds
+}
+
+pub spec fn is_same_but_for_carrier(a: Mount, b: Mount) -> Bool {
+  identical(Mount { ..a, carrier_until: b.carrier_until }, b)
+}
 
 // Only claims call this, as they can't call `tick`. To a proof, it's none if `tick` doesn't return.
 fn ticked(mount: Mount) -> Mount? {
