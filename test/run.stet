@@ -72,6 +72,8 @@ fn try_longest_passes(client: net.Conn) {
   }
 
   ask(client, "skyline {List.filled(1000, "100,110,20").join(" ")}")
+  ask(client, "carrier 600", "ok until=600")
+  ask(client, "status", "ok time=0 mode=tracking pass=p0 ")
   ask(client, "plan p13", "ok unwinds=240 ")
   ask(client, "gaps {two_weeks - day} {two_weeks}", "ok gaps=")
   ask(client, "advance {two_weeks}", "ok time={two_weeks}")
