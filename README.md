@@ -131,12 +131,11 @@ These are proved of the mount, for every input:
 - **The dish.** The cable twist never passes its limit, and the dish never turns faster than its
   motors can. Unless it has to stow, it heads for the satellite at full speed, the way around that
   it chose.
-- **The way around.** When the mount takes up a pass, if any way can follow the rest of it without
-  unwinding, the mount takes such a way, and the pass's plan gives such a way and no unwind from it.
-  The mount keeps its way until the limit forces an unwind, or the pass ends or is interrupted. Each
-  time that it chooses, it takes the way that lasts longest, and of those the nearest. The choice is
-  made from the rising point on, but otherwise ignores the skyline, and takes each exact half turn
-  to be clockwise, so it may not lose the fewest seconds.
+- **The way around.** If the rest of a pass can be followed within the twist limit, the mount follows
+  it without unwinding, and plans it that way. It always chooses the way that lasts longest, and of
+  those the nearest. It keeps that way until the limit forces an unwind, or the pass ends or is
+  interrupted. That may not lose the fewest seconds. The choice ignores how long the dish needs to
+  get there, and uses the skyline only to find the rising point. An exact half turn goes clockwise.
 - **Rising and setting.** A pass with a priority is up from the first second in which the present
   skyline doesn't hide it through the last.
 - **Who gets the dish.** The dish never spends a second on a pass while a higher one is up, or if
@@ -145,25 +144,27 @@ These are proved of the mount, for every input:
   is up or yet to rise. Unless it left early, it waits only when none is up, and for the next to rise.
   If no pass has been given a priority, it follows whichever is under way, unless it's stowed.
 - **A plan's rows.** Each `begin` or `unwind` is a way around that the mount will be on, and each
-  `unwind` is under way or still to come. A plan has no such row just if the dish never comes to
-  follow its pass.
+  `unwind` is under way or still to come. A plan has at least one such row if the dish comes to
+  follow its pass, and otherwise none.
 - **Timelines.** Stretches never overlap, and are in order. They are exactly the seconds in which the
   dish will follow each pass if the mount is only advanced, and each counts its seconds with a link.
-  A plan covers only seconds in which its pass is followed, so no second is covered for two.
 - **The satellite's path.** It goes through each uploaded point, moves steadily to the next the
   shorter way around, and never jumps at north.
 - **The skyline.** The transmitter is silent for any second in which the dish points below the
   skyline, however briefly, and even during a test carrier.
 - **Wind.** From a wind of 70 km/h until it has been below 50 for 300 seconds, the dish heads
   straight up at full speed, and doesn't transmit, not even a carrier. The stow ends then.
-- **The link.** Each second gets the first reason for a gap that applies, in the order that NOTES.md
-  gives, and the transmitter is `on` just if none does.
+- **The link.** In `status` and `gaps`, each second gets the first reason for a gap that applies, in
+  the order that NOTES.md gives. The transmitter is `on` exactly when none applies.
 - **A carrier.** It never outlasts the time that was last asked for, and until then only the wind or
-  the skyline silences the transmitter. Now and later, the dish, the schedule, the mode, the pass, the
-  pointing error, the signal and each second's reason for a gap are the same with it as without, and
-  so is whether a booking or a cancel is refused.
-- **Gaps.** The gaps of `gaps` and of `plan` never overlap, and are in order. They are exactly the
-  seconds that will have no link if the mount is only advanced, with the reasons that it will give.
+  the skyline silences the transmitter. It changes nothing else in a status, now or later. Nor does
+  it change the schedule, any second's reason for a gap, or whether a booking or a cancel is refused.
+- **Gaps.** Gaps never overlap, and are in order. Those from `gaps` are exactly the seconds that will
+  have no link if the mount is only advanced, with the reasons that `status` will give.
+- **A plan's gaps.** A plan's gaps are exactly the seconds that will have no link with its pass, so no
+  second is covered for two passes. That's proved only if no pass has been given a priority. With
+  priorities, it's proved that each second that a plan covers will have a link, but only tested that
+  the link is with that pass, and that the plan misses none.
 - **Booking.** Passes stay in order, and never share a name. One without a priority overlaps nothing,
   and at most 16 are under way at once. A valid pass is accepted, and stays booked until it ends or is
   canceled, or the mount is reset.
@@ -178,7 +179,7 @@ These are only tested:
 - Pointing error and signal.
 - The mode, and when an unwind is over, which decides whether a gap is `unwinding` or `slewing`.
 - That a pass that has to be unwound gets the fewest unwinds possible.
-- That a plan lists every begin and unwind, once and in order.
+- That a plan lists every begin and unwind, once and in order, and gives the right reason for each gap.
 - How ties are settled, which of several passes that call gets the dish, and that the dish leaves no
   sooner than it has to.
 - Which pass a status names.
