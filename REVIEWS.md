@@ -47,3 +47,63 @@ left every claim proved:
 - `Mount.follows` took any pass of the same priority for the one that's followed, so that two plans
   covered the same second. Its claim leaves out passes with a priority, and the claims on a plan's gaps
   rely on it. Five tests caught this one.
+
+## 2027-01-07, at 9855d4c
+A second review, of what the first left out. **One bug,** which needs a small memory limit. No wrong
+answer was found.
+
+### The bug: the mount accepts so many passes that it can't list or forecast any
+**Input.** Give the server 64 MB, as a small container would, with `STET_MEMORY=64M`. Book 3,000
+passes of ten minutes each: for I from 0 to 2999, `pass pI priority=1 T,0,10 U,90,40`, where T is
+120 × I and U is T + 600. Each gets `ok`. Then send `gaps 0 1`.
+
+**The right answer** is `gap 0 1 slewing` and `ok gaps=1 lost=1`, at once. The schedule is well within
+README.md's limits, half of the memory is free, and nobody else is connected. If there's no room to
+forecast a schedule, it's the booking that should be refused.
+
+**What it did.** It was silent for 30 seconds, replied `error server_full the server has no room, so
+try later`, and closed the connection. Trying later doesn't help. `passes`, `plan` and `timeline` fail
+in the same way, so a caller can't even list the passes to choose some to cancel. `status` still
+works, and more bookings are still accepted. Larger limits have the same fault:
+
+| `STET_MEMORY` | Each pass lasts | Forecasts fail by pass | Bookings accepted |
+|-|-|-|-|
+| 32M | ten minutes | 1 | all 200 that were tried |
+| 64M | ten minutes | 2,200 | 4,127 |
+| 128M | ten minutes | 6,600 | 8,320 |
+| 256M | a day | 105 | 113 |
+| 384M | a day | 165 | 171 |
+
+With 512M, the largest schedule (224 passes of a day each) is booked and forecast without trouble.
+
+### What else was tried, on the built server
+- The builds from before priorities (29ddebb) and before carriers (22ca0a6) agreed with this one on
+  240,000 made-up requests, so rules 11 and 13 held. Only this build was also sent carriers, refused
+  requests, the same wind and skyline again, and each `advance` in two parts. None changed an answer.
+- Angles with exponents, signs and 500,000 digits, and lines of 500,000 words.
+- A pass that crosses the twist limit every second for a day, whose plan has 86,399 unwinds.
+- A million requests on one connection, in which memory didn't grow. A full server has its room back
+  after `reset`.
+- 23 seconds of `skyline` requests sent together. All were answered, though only at the end, and
+  other callers waited for one at a time. A line that isn't a command loses no earlier reply, and
+  nothing after it is run.
+
+### For the owner to decide
+These are in addition to the seven above. Each begins with `reset`. The program does as the ticket on
+priorities asked in 8 and 9.
+
+8. **A pass that's never followed can cost another its time.** After
+   `pass low priority=1 100,0,30 200,0,30` and `pass high priority=9 200,0,30 400,0,30`, every second of
+   both is covered. Add `pass mid priority=5 210,180,30 300,180,30`. It's `busy` throughout, yet the dish
+   leaves low 20 seconds early, only to wait for high where it already is.
+9. **The order of booking decides between equals that rise together.** After
+   `pass a priority=5 100,0,30 110,0,30` and `pass b priority=5 100,180,30 400,180,30`, a has 10 seconds
+   covered and b has 260. Booked the other way around, a has none and b has 300. So a scheduler that
+   rebooks from the list in `passes` may get another timeline.
+10. **An `advance` or a `skyline` that takes 10 seconds is dropped with no reply.** No document says
+    so. The connection is reset and that request changes nothing, but an earlier one that was sent
+    with it can take effect and lose its `ok`. It isn't counted as a bug, since only contrived input
+    took that long:
+    - `advance 180000`, with `--azimuth-speed 0.001 --twist-limit 720`, 9,990 short passes of priority 1,
+      and two higher ones half a turn away that rise at 180000 and 180001.
+    - A skyline of 1,000 obstacles, over 224 day-long passes that swing 170° every four seconds.
