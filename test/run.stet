@@ -1,34 +1,11 @@
 // Runs the built server with bad options, many clients, and the largest requests that it allows.
 import exec
 import net
-import settings
+import ./driver { ask, connect, day, receive, start, stop, two_weeks }
 
-const day = 86_400
-const two_weeks = 14 * day
-
-fn last_line(lines: Str) -> Str { lines.cut_last('\n').1 else lines }
-
-// Reads a reply, and returns it without its last newline.
-fn receive(client: net.Conn) -> Text {
-  var text = ""
-  loop {
-    text.add((client.next() else panic("the server closed the connection")).utf8_lossy())
-    lines = text.strip_suffix("\n") else continue
-    last = last_line(lines)
-    if last.starts_with("ok") or last.starts_with("error") { return lines }
-  }
-}
-
-fn ask(client: net.Conn, request: Str, expected: Str = "ok") {
-  client.add("{request}\n".bytes)
-  reply = receive(client)
-  last = last_line(reply)
-  if not last.starts_with(expected) { panic("{request.first_bytes(40)} got {last}") }
-}
-
-fn try_many_clients(port: net.Port) {
+fn try_many_clients() {
   var clients = List<net.Conn>(), replies = Set<Text>()
-  for _ in 0..100 { clients.push(net.connect("127.0.0.1", port)) }
+  for _ in 0..100 { clients.push(connect()) }
   for client in clients { client.add("advance 1\n".bytes) }
   for client in clients { replies.add(receive(client)) }
   if replies != Set.of(List.filled_by(100, i => "ok time={i + 1}")) { panic("wrong times") }
@@ -136,7 +113,7 @@ fn try_requests_sent_together(client: net.Conn) {
   if replies != expected { panic("wrong replies") }
 }
 
-fn try_bad_options(program: Str, port: net.Port) {
+fn try_bad_options() {
   for (option, value) in [
     ("--twist-limit", "179.999"),
     ("--twist-limit", "720.001"),
@@ -146,34 +123,19 @@ fn try_bad_options(program: Str, port: net.Port) {
     ("--elevation-speed", "0"),
     ("--elevation-speed", "90.001"),
   ] {
-    command = exec.any_program(program, ["--listen", "127.0.0.1:{port}", option, value])
-    run = exec.run(command, timeout: 10s)
+    run = exec.run(driver.command([option, value]), timeout: 10s)
     if run.status is not :exited(2) or not run.error.contains(option) {
       panic("{option} {value} wasn't refused")
     }
   }
 }
 
-fn start(program: Str, port: net.Port, options: List<Text>) -> exec.Child {
-  command = exec.any_program(program, ["--listen", "127.0.0.1:{port}"] + options)
-  :started(server) = exec.start(command, exec.Start { output: :pipe, error: :inherit })
-    else panic("the server didn't start")
-  if Exec.stream(server, :output)?.next() is none { panic("the server didn't start") }
-  server
-}
-
-fn stop(take server: exec.Child) {
-  if exec.stop(server, :term, 10s) is not :exited(0) { panic("the server didn't stop cleanly") }
-}
-
 fn main() {
-  program = Env.get("PROGRAM") else panic("PROGRAM isn't set")
-  port = settings.port("PORT") else panic("PORT isn't set")
-  try_bad_options(program, port)
+  try_bad_options()
 
-  server = start(program, port, [])
-  try_many_clients(port)
-  client = net.connect("127.0.0.1", port)
+  server = start()
+  try_many_clients()
+  client = connect()
   try_most_passes(client)
   try_longest_passes(client)
   try_most_handovers(client)
@@ -185,7 +147,7 @@ fn main() {
   stop(server)
 
   // So slow a dish has to look two weeks ahead for the passes that it could be late for.
-  slow = start(program, port, ["--azimuth-speed", "0.001", "--twist-limit", "720"])
-  try_most_overlapping_passes(net.connect("127.0.0.1", port))
+  slow = start(driver.slowest_dish)
+  try_most_overlapping_passes(connect())
   stop(slow)
 }
