@@ -1,0 +1,72 @@
+// Runs the built server on requests that take seconds, since work takes no time in a scene.
+import net
+import ./driver { ask, connect, day, receive, start, stop }
+
+// With the slowest dish, each second until 180000 then has to look at the whole schedule.
+fn book_for_slow_seconds(client: net.Conn) {
+  for i in 0..9990 {
+    ask(client, "pass p{i} priority=1 {200_000 + 20 * i},0,30 {200_020 + 20 * i},0,30")
+  }
+
+  ask(client, "pass h1 priority=5 180000,180,30 180100,180,30")
+  ask(client, "pass h2 priority=9 180001,180,30 180100,180,30")
+}
+
+// Each second of these passes sweeps over a hundred of the slow skyline's obstacles.
+fn book_for_slow_skyline(client: net.Conn, days: Int) {
+  for d in 0..days {
+    points = List.filled_by(day / 4 + 1, i => "{d * day + 4 * i},{i % 2 * 170},10").join(" ")
+    for n in 0..16 { ask(client, "pass d{d}n{n} priority=5 {points}") }
+  }
+}
+
+fn slow_skyline() -> Text {
+  obstacles = List.filled_by(1000, i => {
+    from = 0.36 * F64(i)
+    height = if i is 116 | 234 | 352 | 470 { 40 } else { 5 }
+    "{from.to_fixed(2)},{(from + 0.3).to_fixed(2)},{height}"
+  })
+
+  "skyline {obstacles.join(" ")}"
+}
+
+fn expect_reply(client: net.Conn, expected: Str) {
+  reply = receive(client)
+  if reply != expected { panic("expected {expected}, and got {reply}") }
+}
+
+// The wind's reply has to come by itself, while the long request is still running.
+fn send_with_wind(client: net.Conn, request: Str) {
+  client.add("wind 10\n{request}\n".bytes)
+  expect_reply(client, "ok")
+}
+
+fn try_long_advance(client: net.Conn) {
+  ask(client, "reset")
+  book_for_slow_seconds(client)
+  send_with_wind(client, "advance 180000")
+  expect_reply(client, "ok time=180000")
+  status = "ok time=180000 mode=tracking pass=h1 azimuth=180.000 elevation=30.000 twist=-180.000"
+    + " pointing_error=0.000 signal=15.0 transmitter=on outage=- wind=10"
+  ask(client, "status", status)
+}
+
+fn try_long_skyline(client: net.Conn) {
+  ask(client, "reset")
+  book_for_slow_skyline(client, days: 14)
+  send_with_wind(client, slow_skyline())
+  expect_reply(client, "ok")
+  status = "ok time=0 mode=idle pass=- azimuth=0.000 elevation=90.000 twist=0.000"
+    + " pointing_error=- signal=- transmitter=off outage=skyline wind=10"
+  ask(client, "status", status)
+}
+
+fn main() {
+  slow = start(driver.slowest_dish)
+  try_long_advance(connect())
+  stop(slow)
+
+  server = start()
+  try_long_skyline(connect())
+  stop(server)
+}
