@@ -61,12 +61,56 @@ fn try_long_skyline(client: net.Conn) {
   ask(client, "status", status)
 }
 
+// Whatever takes long, the reply before it comes first. Others can read the mount meanwhile, and
+// see none of the request's work. Their changes are all answered, and none is lost.
+fn try_among_others(client: net.Conn, request: Str, expected: Str, time_after: Int = 0) {
+  ask(client, "wind 10")
+  client.add("status\n".bytes)
+  before = receive(client)
+  send_with_wind(client, request)
+  ask(connect(), "status", before)
+
+  var others = List<net.Conn>(), times = Set<Text>()
+  for _ in 0..10 { others.push(connect()) }
+  for other in others { other.add("advance 1\n".bytes) }
+  expect_reply(client, expected)
+  for other in others { times.add(receive(other)) }
+  if times != Set.of(List.filled_by(10, i => "ok time={time_after + i + 1}")) {
+    panic("wrong times during {request.first_bytes(40)}")
+  }
+
+  ask(client, "status", "ok time={time_after + 10} ")
+}
+
+fn try_each_way_of_running_ahead(client: net.Conn) {
+  for (request, expected, time_after) in [
+    ("advance 30000", "ok time=30000", 30_000),
+    ("gaps 30000 30001", "gap 30000 30001 no_pass\nok gaps=1 lost=1", 0),
+    ("timeline 0 30000", "ok stretches=0 covered=0", 0),
+    ("plan early", "gap 29990 30000 busy\nok unwinds=0 gaps=1 lost=10 covered=0", 0),
+  ] {
+    ask(client, "reset")
+    book_for_slow_seconds(client)
+    ask(client, "pass early priority=1 29990,0,30 30000,0,30")
+    try_among_others(client, request, expected, time_after)
+  }
+}
+
+fn try_skyline_among_others(client: net.Conn) {
+  ask(client, "reset")
+  book_for_slow_skyline(client, days: 2)
+  try_among_others(client, slow_skyline(), "ok")
+  ask(client, "status", "ok time=10 mode=idle ")
+}
+
 fn main() {
   slow = start(driver.slowest_dish)
+  try_each_way_of_running_ahead(connect())
   try_long_advance(connect())
   stop(slow)
 
   server = start()
+  try_skyline_among_others(connect())
   try_long_skyline(connect())
   stop(server)
 }
