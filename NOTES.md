@@ -24,6 +24,7 @@
 11. Priorities, risings and handovers change no answer if no pass has been given a priority.
 12. A carrier never outlasts the time that was asked for.
 13. A carrier changes no answer but the `transmitter` of `status`.
+14. A caller that stays connected and reads gets a reply to every request that takes effect.
 
 ## Other rules
 - An angle that needs more than three decimals is refused, and not rounded.
@@ -71,4 +72,5 @@
 - A carrier's `until` may be past the last time that the clock can reach.
 - A caller may send requests without waiting for each reply, but has to read as it goes. One that
   sends megabytes first is stalled, and is cut off after a minute.
+- A request that's still running a few seconds into a shutdown is dropped, and changes nothing.
 - A connection that's silent for an hour is closed.

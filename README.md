@@ -45,6 +45,10 @@ A request is one line. Its reply is any number of rows, and then a line that beg
 else the one line `error CODE MESSAGE` (src/refusal.stet lists the codes). A refused request changes
 nothing. A line that isn't a command, or is over 1 MiB, also closes the connection.
 
+A request is answered however long it takes, and the replies to earlier ones don't wait for it.
+Changes take turns. During a long one, other callers' changes wait, and their statuses, lists and
+forecasts are of the mount as it was before.
+
 Times are whole seconds on the mount's clock, which starts at 0 and moves only by `advance`. Angles
 are degrees, with up to three decimals. Azimuth is 0 to 360, clockwise from north, and elevation is
 0 to 90. Twist is how far the dish has turned clockwise from north, and is negative the other way.
@@ -185,7 +189,7 @@ These are only tested:
 - Which pass a status names.
 - That a carrier leaves a plan's `begin` and `unwind` rows as they were.
 - That the dish stays where it is when it has no pass.
-- Several clients at once, and the largest requests.
+- Several clients at once, and the largest and slowest requests.
 
 One test sends made-up requests to the whole server, and compares each reply with that of a plain
 model, src/model.tests, which shares no code with it.

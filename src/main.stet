@@ -1,13 +1,14 @@
 // A TCP server that plays a satellite dish's mount. README.md gives its protocol.
 import cli
 import net
+import semaphore { Semaphore }
 import shared_state
 import tasks
 import server/listener
 import ./angle { Degrees }
 import ./dish { Limits }
 import ./mount { Mount }
-import ./talk { Station }
+import ./talk { Station, TurnToChange }
 
 type TwistDegrees = Degrees where 180 <= it <= 720
 type DegreesPerSecond = Degrees where 0.001 <= it <= 90
@@ -29,7 +30,8 @@ fn main() {
     elevation_speed: options.elevation_speed.units,
   }
 
-  with Station = shared_state.new(Mount.new(limits, 0)) {
+  with Station = shared_state.new(Frozen.of(Mount.new(limits, 0))),
+      TurnToChange = Semaphore.new(1) {
     has_listened = listener.serve(
       options.listen.host,
       options.listen.port,

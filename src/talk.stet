@@ -1,6 +1,8 @@
 // Handles one connection: it reads each request, runs it on the mount, and sends the reply.
 import cores
 import net
+import semaphore { Semaphore }
+import serving
 import shared_state { SharedState }
 import tasks
 import server/config
@@ -16,21 +18,28 @@ const max_line_size = 1 << 20
 // Enough to build the longest reply, which has a gap for each second of a day.
 const report_memory = 24 << 20
 
-// All connections share one mount. A change runs on a draft, so a refused one leaves no trace.
-pub shared port Station = SharedState<Mount>
+// All connections share one mount, which each change replaces.
+pub shared port Station = SharedState<Frozen<Mount>>
+
+// Changes take turns, since each begins from the mount that the one before it left.
+pub shared port TurnToChange = Semaphore
 
 pub const options: listener.Options = listener.Options {
   idle_timeout: 1h,  // A scheduler may have nothing to say between passes.
   read_timeout: 60s,
   shutdown_timeout: 4s,
   files_per_connection: 0,
-  limits: tasks.Limits { cpu: :per_slice(10s), memory: 64 * max_line_size },
+  // A request may take as long as it needs. The limits on its size bound its work.
+  limits: tasks.Limits { cpu: :per_slice(forever), memory: 64 * max_line_size },
 }
 
 pub fn handle_connection(edit connection: listener.Connection) {
   loop {
     connection.mark_idle()  // A shutdown doesn't wait for a connection that is between requests.
     line = connection.read_line(max_line_size)
+
+    // Any other request may be slow, and the replies to earlier ones mustn't wait for it.
+    if line != "status" { connection.flush() }
     answer = run(edit connection, command.parse(line)) catch Refusal(refusal) {
       // The client may be speaking some other protocol, so nothing more of it is run.
       if refusal is :unknown_command { return connection.send(refusal.reply()) }
@@ -44,7 +53,7 @@ pub fn handle_connection(edit connection: listener.Connection) {
 fn run(edit connection: listener.Connection, request: Command) -> Text {
   match request {
     :status => shared_state.read(Station, mount => reply.status(mount))
-    :advance(seconds) => shared_state.change(Station, (mount, _) => {
+    :advance(seconds) => change_with_reply(mount => {
       mount.advance(seconds)
       "ok time={mount.now}\n"
     })
@@ -57,7 +66,7 @@ fn run(edit connection: listener.Connection, request: Command) -> Text {
     :passes => report(edit connection, mount => reply.passes(mount))
     :set_skyline(skyline) => change(mount => mount.set_skyline(skyline))
     :set_wind(speed) => change(mount => mount.set_wind(speed))
-    :set_carrier(seconds) => shared_state.change(Station, (mount, _) => {
+    :set_carrier(seconds) => change_with_reply(mount => {
       mount.set_carrier(seconds)
       "ok until={mount.carrier_until}\n"
     })
@@ -72,9 +81,25 @@ fn run(edit connection: listener.Connection, request: Command) -> Text {
 }
 
 // Makes a change whose reply is a plain "ok".
-fn change(apply: pure fn(edit Mount) fails Refusal) -> Text fails Refusal {
-  shared_state.change(Station, (mount, _) => apply(edit mount))
-  "ok\n"
+fn change(apply: pure fn(edit Mount) fails Refusal) -> Text {
+  change_with_reply(mount => {
+    apply(edit mount)
+    "ok\n"
+  })
+}
+
+// A change runs on a draft, so a refused one leaves no trace. A long one pauses for other clients,
+// who see the mount as it was.
+fn change_with_reply(apply: pure fn(edit Mount) -> Text fails Refusal) -> Text {
+  semaphore.with_permit(TurnToChange, () => {
+    var draft = shared_state.read(Station, mount => mount.value)
+    answer = serving.yielding(() => apply(edit draft))
+    changed = Frozen.of(draft)
+    shared_state.change(Station, (mount, _) => { mount = changed })
+    answer
+  }) catch tasks.CancelReason(_) {
+    fail listener.EndReason.aborted
+  }
 }
 
 // Builds a long reply from a copy of the mount, so that other clients needn't wait for it.
@@ -82,7 +107,6 @@ fn report(
   edit connection: listener.Connection,
   describe: pure fn(Mount) -> Text fails Refusal,
 ) -> Text {
-  connection.flush()  // The replies to earlier requests needn't wait for it either.
   connection.reserve_memory(report_memory)
   snapshot = shared_state.read(Station, mount => mount)
   cores.compute(() => describe(snapshot)) else fail listener.EndReason.aborted
