@@ -14,9 +14,14 @@ pub fn command(options: List<Text>) -> exec.Command {
   exec.any_program(program, ["--listen", "127.0.0.1:{server_port()}"] + options)
 }
 
-pub fn start(options: List<Text> = []) -> exec.Child {
-  :started(server) = exec.start(command(options), exec.Start { output: :pipe, error: :inherit })
-    else panic("the server didn't start")
+pub fn with_memory(megabytes: Int?) -> exec.Start {
+  limit = megabytes else return exec.Start {}
+  exec.Start { env: [exec.Variable { name: "STET_MEMORY", value: "{limit}M" }] }
+}
+
+pub fn start(options: List<Text> = [], megabytes: Int? = none) -> exec.Child {
+  how = exec.Start { ..with_memory(megabytes), output: :pipe, error: :inherit }
+  :started(server) = exec.start(command(options), how) else panic("the server didn't start")
   if Exec.stream(server, :output)?.next() is none { panic("the server didn't start") }
   server
 }
@@ -40,9 +45,13 @@ pub fn receive(client: net.Conn) -> Text {
   }
 }
 
-pub fn ask(client: net.Conn, request: Str, expected: Str = "ok") {
+pub fn reply_to(client: net.Conn, request: Str) -> Text {
   client.add("{request}\n".bytes)
-  reply = receive(client)
+  receive(client)
+}
+
+pub fn ask(client: net.Conn, request: Str, expected: Str = "ok") {
+  reply = reply_to(client, request)
   last = last_line(reply)
   if not last.starts_with(expected) { panic("{request.first_bytes(40)} got {last}") }
 }

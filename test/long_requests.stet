@@ -1,6 +1,6 @@
 // Runs the built server on requests that take seconds, since work takes no time in a scene.
 import net
-import ./driver { ask, connect, day, receive, start, stop }
+import ./driver { ask, connect, day, receive, reply_to, start, stop }
 
 // With the slowest dish, each second until 180000 then has to look at the whole schedule.
 fn book_for_slow_seconds(client: net.Conn) {
@@ -65,8 +65,7 @@ fn try_long_skyline(client: net.Conn) {
 // see none of the request's work. Their changes are all answered, and none is lost.
 fn try_among_others(client: net.Conn, request: Str, expected: Str, time_after: Int = 0) {
   ask(client, "wind 10")
-  client.add("status\n".bytes)
-  before = receive(client)
+  before = reply_to(client, "status")
   send_with_wind(client, request)
   ask(connect(), "status", before)
 
