@@ -1,6 +1,7 @@
 // Runs the built server under memory limits, since a scene has none.
 import exec
 import net
+import random { Rng }
 import tasks
 import ./driver { ask, connect, day, reply_to, start, stop }
 
@@ -50,6 +51,49 @@ fn try_day_long_passes(client: net.Conn) {
   expect_reply(client, "gaps 0 {day}", "gap 0 27 slewing\nok gaps=1 lost=27")
 }
 
+// Books passes of drawn lengths, after the first day, until even the shortest is refused. They go
+// end to end in sixteen lanes, which are free from `ends` on.
+fn fill(client: net.Conn, edit rng: Rng, edit names: List<Text>, edit ends: [Int], longest: Int) {
+  var most = longest
+  while most > 0 and names.size < 9999 {
+    lane = ends.find_min_by(end => end) else panic("there are lanes")
+    (from, until) = (ends[lane], ends[lane] + 1 + rng.below(most))
+    name = "p{lane}-{from}".pad_end(64, '_')
+    if book(client, "pass {name} priority={1 + rng.below(9)} {from},0,10 {until},90,40") {
+      names.push(name)
+      ends[lane] = until
+    } else {
+      most /= 2
+    }
+  }
+}
+
+// Whatever fills the server, the longest requests and replies still have room. The first pass
+// crosses the twist limit every second, and dips behind the skyline every third.
+fn try_full_server(client: net.Conn, edit rng: Rng, longest: Int) {
+  points = List.filled_by(day + 1, time => "{time},{179 + time % 2 * 2},{time % 3 * 4}").join(" ")
+  ask(client, "pass worst {points}")
+  var names = List<Text>(), ends = List.filled(16, day)
+  for _ in 0..3 {
+    fill(client, edit rng, edit names, edit ends, longest)
+    tasks.limit_waits(20s, () => {
+      ask(client, "skyline {List.filled(1000, "170,190,1").join(" ")}")
+      ask(client, "pass again {points}", "error ")
+      ask(client, "passes", "ok passes={names.size + 1}")
+      ask(client, "plan worst", "ok unwinds=86399 gaps=57601 ")
+      ask(client, "gaps 0 {day}", "ok gaps=57601 ")
+      ask(client, "timeline {day} {2 * day}", "ok stretches=")
+      ask(client, "gaps {13 * day} {14 * day}", "ok gaps=")
+    })
+
+    rng.shuffle(edit names)
+    for name in names.split_off(names.size / 2) { ask(client, "cancel {name}") }
+  }
+
+  ask(client, "reset")
+  ask(client, "pass worst {points}")
+}
+
 fn try_too_little_memory(megabytes: Int) {
   run = exec.run(driver.command([]), driver.with_memory(megabytes), timeout: 10s)
   if run.status is not :exited(1) or not run.error.contains("at least 48 MB") {
@@ -58,6 +102,15 @@ fn try_too_little_memory(megabytes: Int) {
 }
 
 fn main() {
+  var rng = random.new(1)
+  for megabytes in [48, 49 + rng.below(50), 100 + rng.below(200)] {
+    for longest in [150, 3000, day] {
+      server = start(["--twist-limit", "180"], megabytes)
+      try_full_server(connect(), edit rng, longest)
+      stop(server)
+    }
+  }
+
   small = start(megabytes: 64)
   try_ten_minute_passes(connect())
   stop(small)
