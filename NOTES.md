@@ -25,6 +25,7 @@
 12. A carrier never outlasts the time that was asked for.
 13. A carrier changes no answer but the `transmitter` of `status`.
 14. A caller that stays connected and reads gets a reply to every request that takes effect.
+15. Whatever the mount has accepted, a lone caller can list and forecast, under any memory limit.
 
 ## Other rules
 - An angle that needs more than three decimals is refused, and not rounded.

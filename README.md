@@ -17,6 +17,12 @@ for wind as you move its clock.
 All connections share one mount, which is kept in memory. There is no sign-in, so listen only where
 you trust the callers.
 
+**Memory.** The server needs at least 48 MB, and with less it exits with code 1 as it starts. The
+largest schedule, with 16 passes under way for all 14 days, needs up to 576 MB, or 512 MB if each
+lasts a day. 64 MB holds over 2,000 passes of ten minutes. The limit is `STET_MEMORY`, as in
+`STET_MEMORY=64M`, or else the container's or the machine's. A booking that would leave no room to
+list and forecast the schedule gets `error server_full`, and the connection stays open.
+
 ## An example
 Connect with any line client, such as `nc 127.0.0.1 9000`, and type the lines marked `>`. This pass
 runs from 100° to 300°, which would overwind the cables, so the dish begins a full turn back.
@@ -190,6 +196,7 @@ These are only tested:
 - That a carrier leaves a plan's `begin` and `unwind` rows as they were.
 - That the dish stays where it is when it has no pass.
 - Several clients at once, and the largest and slowest requests.
+- That whatever is booked under a memory limit can be listed and forecast.
 
 One test sends made-up requests to the whole server, and compares each reply with that of a plain
 model, src/model.tests, which shares no code with it.

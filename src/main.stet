@@ -7,6 +7,7 @@ import tasks
 import server/listener
 import ./angle { Degrees }
 import ./dish { Limits }
+import ./memory
 import ./mount { Mount }
 import ./talk { Station, TurnToChange }
 
@@ -24,6 +25,11 @@ data Options is cli.Cli {
 // The exit code is 2 for a bad option, and 1 for any other failure.
 fn main() {
   options = cli.read<Options>("dish")
+  if not memory.is_enough_to_start() {
+    Log.line("the server needs at least {memory.least_megabytes} MB of memory (see STET_MEMORY)")
+    tasks.quit(1)
+  }
+
   limits = Limits {
     twist: options.twist_limit.units,
     azimuth_speed: options.azimuth_speed.units,

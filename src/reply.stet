@@ -37,24 +37,34 @@ pub fn passes(mount: Mount) -> Text {
   "{rows.join("")}ok passes={rows.size}\n"
 }
 
-pub fn gaps(gaps: Gaps) -> Text { "{gap_rows(gaps)}ok {gap_totals(gaps)}\n" }
+pub fn gaps(gaps: Gaps) -> Text {
+  var text = ""
+  add_gap_rows(edit text, gaps)
+  text.add("ok {gap_totals(gaps)}\n")
+  text
+}
 
 pub fn timeline(timeline: Timeline) -> Text {
   rows = timeline.list.map(it => "follow {it.name} {it.from} {it.until} {it.covered}\n")
   "{rows.join("")}ok stretches={rows.size} covered={timeline.covered()}\n"
 }
 
+// This can run to megabytes, so it's built in one text.
 pub fn plan(plan: Plan) -> Text {
-  legs = plan.legs.map(leg => "{leg.kind.name} {leg.time} {angle.format(leg.twist)}\n").join("")
+  var text = ""
+  for leg in plan.legs {
+    text.add("{leg.kind.name} {leg.time} {angle.format(leg.twist)}\n")
+  }
+
+  add_gap_rows(edit text, plan.gaps)
   unwinds = plan.legs.count(leg => leg.kind is :unwind)
   covered = plan.seconds - plan.gaps.seconds()
-  "{legs}{gap_rows(plan.gaps)}ok unwinds={unwinds} {gap_totals(plan.gaps)} covered={covered}\n"
+  text.add("ok unwinds={unwinds} {gap_totals(plan.gaps)} covered={covered}\n")
+  text
 }
 
-fn gap_rows(gaps: Gaps) -> Text {
-  var rows = ""
-  for gap in gaps.list { rows.add("gap {gap.from} {gap.until} {gap.outage.name}\n") }
-  rows
+fn add_gap_rows(edit text: Text, gaps: Gaps) {
+  for gap in gaps.list { text.add("gap {gap.from} {gap.until} {gap.outage.name}\n") }
 }
 
 fn gap_totals(gaps: Gaps) -> Text { "gaps={gaps.list.size} lost={gaps.seconds()}" }

@@ -5,18 +5,15 @@ import semaphore { Semaphore }
 import serving
 import shared_state { SharedState }
 import tasks
-import server/config
 import server/listener
 import ./command { Command }
 import ./forecast
+import ./memory
 import ./mount { Mount }
 import ./refusal { Refusal }
 import ./reply
 
 const max_line_size = 1 << 20
-
-// Enough to build the longest reply, which has a gap for each second of a day.
-const report_memory = 24 << 20
 
 // All connections share one mount, which each change replaces.
 pub shared port Station = SharedState<Frozen<Mount>>
@@ -59,7 +56,7 @@ fn run(edit connection: listener.Connection, request: Command) -> Text {
     })
     :reset(now) => change(mount => { mount = Mount.new(mount.dish.limits, now) })
     :book(pass) => {
-      if not config.has_memory_for_growth() { fail Refusal.server_full }
+      if not memory.has_room_to_book() { fail Refusal.server_full }
       change(mount => mount.book(pass))
     }
     :cancel(name) => change(mount => mount.cancel(name))
@@ -107,7 +104,7 @@ fn report(
   edit connection: listener.Connection,
   describe: pure fn(Mount) -> Text fails Refusal,
 ) -> Text {
-  connection.reserve_memory(report_memory)
+  connection.reserve_memory(memory.for_report)
   snapshot = shared_state.read(Station, mount => mount)
   cores.compute(() => describe(snapshot)) else fail listener.EndReason.aborted
 }

@@ -1,0 +1,27 @@
+// Shares out the server's memory, so that whatever is booked can be listed and forecast.
+import runtime
+import server/config
+
+// With less than this, a report would leave little room for passes.
+pub const least_megabytes = 48
+
+// Enough to build the longest reply, a plan with an unwind and a gap for each second of a day.
+pub const for_report = 16 << 20
+
+// What can be added once the last pass is booked: a skyline, a connection's buffers, and freed
+// memory that still counts as in use.
+const margin = 6 << 20
+
+pub fn is_enough_to_start() -> Bool {
+  limit = runtime.read(:memory_limit) else return true
+  limit >= least_megabytes << 20
+}
+
+// Whether the passes, with one that has just been read, leave room for a report.
+pub fn has_room_to_book() -> Bool {
+  limit = runtime.read(:memory_limit) else return true
+  in_use = runtime.read(:memory_long_lived) else panic("memory that has a limit is measured")
+
+  // A listener keeps the last quarter for reading requests.
+  config.has_memory_for_growth() and in_use + margin + for_report <= limit / 4 * 3
+}
