@@ -102,7 +102,23 @@ fn try_skyline_among_others(client: net.Conn) {
   ask(client, "status", "ok time=10 mode=idle ")
 }
 
+// There's memory for one report at a time. The listener gives up a wait for it after 30 seconds, or
+// at once if the client has finished sending, which is quicker to test.
+fn try_waiting_for_memory(client: net.Conn) {
+  book_for_slow_seconds(client)
+  send_with_wind(client, "timeline 0 30000")
+  other = connect()
+  other.add("gaps 0 1\n".bytes)
+  Net.shutdown(other)
+  expect_reply(other, "gap 0 1 no_pass\nok gaps=1 lost=1")
+  expect_reply(client, "ok stretches=0 covered=0")
+}
+
 fn main() {
+  small = start(driver.slowest_dish, megabytes: 48)
+  try_waiting_for_memory(connect())
+  stop(small)
+
   slow = start(driver.slowest_dish)
   try_each_way_of_running_ahead(connect())
   try_long_advance(connect())
