@@ -1,12 +1,14 @@
 // Shares out the server's memory, so that whatever is booked can be listed and forecast.
 import runtime
+import tasks
 import server/config
+import server/listener
 
 // With less than this, a report would leave little room for passes.
 pub const least_megabytes = 48
 
 // Enough to build the longest reply, a plan with an unwind and a gap for each second of a day.
-pub const for_report = 16 << 20
+const for_report = 16 << 20
 
 // What can be added once the last pass is booked: a skyline, a connection's buffers, and freed
 // memory that still counts as in use.
@@ -24,4 +26,16 @@ pub fn has_room_to_book() -> Bool {
 
   // A listener keeps the last quarter for reading requests.
   config.has_memory_for_growth() and in_use + margin + for_report <= limit / 4 * 3
+}
+
+// Waits for as long as other clients' requests hold the room. The listener alone would give up.
+pub fn reserve_for_report(edit connection: listener.Connection) {
+  loop {
+    connection.reserve_memory(for_report) catch :full {
+      if tasks.sleep(100ms) is :woke { continue }
+      fail listener.EndReason.aborted
+    }
+
+    return
+  }
 }
