@@ -1,10 +1,7 @@
 # Notes
 
 ## Open questions
-- **May a carrier be sent below the skyline, or in a stow?** It isn't. The ticket on the carrier says
-  only that the transmitter needs no link, and doesn't name rules 3 and 6, so they still hold. The
-  request is accepted and its time runs, but `status` has `transmitter=off` for each such second. So
-  a test can be silent for some or all of its time, as after `wind 70` and `carrier 60`.
+None.
 
 ## Rules that must always hold
 1. The cable twist never passes its limit.
@@ -18,7 +15,8 @@
 8. Booked passes are in order of start, and then of name. One without a priority overlaps nothing,
    and at most 16 are under way in any second.
 9. The dish never spends a second on a pass while one of higher priority is up, or if that second
-   would leave it late for one.
+   would leave it late for one. The one exception is a pass that's yet to rise, and rises in a second
+   in which a still higher one is up. The dish never leaves a pass, or its wait for one, early for that.
 10. No second is covered for two passes, and `plan`, `gaps`, `timeline` and what then happens all
     agree.
 11. Priorities, risings and handovers change no answer if no pass has been given a priority.
@@ -68,6 +66,7 @@
 - If a second has several reasons for a gap, the first of these is given: no pass, wind, a hidden
   satellite, a handover (`busy` in a plan), unwinding, slewing, a hidden aim. A new gap begins when
   the reason changes.
+- A carrier that can't be sent is still accepted.
 - Only the dish's own aim decides whether the skyline silences a carrier, so one is sent while just
   the satellite is hidden. The aim is blocked for a second by the same rule as for a link.
 - A carrier's `until` may be past the last time that the clock can reach.

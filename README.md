@@ -125,6 +125,10 @@ for the next to rise, with ties settled likewise. A pass that gets the dish back
 chosen afresh. Bookings, cancels and skylines take effect at once, and if a skyline moves the rising
 that the dish is waiting for, it decides afresh.
 
+**Warning:** a pass that's up keeps the dish even while it's hidden and another is in view.
+
+**Warning:** the order of booking can decide between equals that rise together.
+
 **Leaving early.** The dish leaves a pass, or its wait for one, for a higher one as soon as another
 second would keep it from being exactly at that one's rising point as it rises. That pass then counts
 as up for as long as it keeps the dish. If several call at once, the highest wins, then the first to
