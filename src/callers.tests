@@ -56,6 +56,16 @@ fn book(edit rng: Rng, edit model: Model, name: Str, priority: Int?) -> Exchange
   Exchange { request: "pass {name} {points.join(" ")}", reply }
 }
 
+// Books a short pass that climbs, and starts soon. A few of these compete for every second.
+pub fn book_rival(edit rng: Rng, edit model: Model) -> Exchange {
+  (name, priority) = ("p{rng.below(16)}", 1 + rng.below(5))
+  (start, bearing) = (model.now + rng.below(40), rng.below(8) * 45_000)
+  spots = List.filled_by(2 + rng.below(20), i => Spot { bearing, elevation: 20_000 + 2500 * i })
+  flight = Flight { name, priority, start, spots }
+  points = "{point(start, spots[0])} {point(flight.end(), spots[spots.size - 1])}"
+  Exchange { request: "pass {name} priority={priority} {points}", reply: model.book(flight) }
+}
+
 fn point(time: Int, spot: Spot) -> Text {
   "{time},{degrees(spot.bearing.floor_mod(360_000))},{degrees(spot.elevation)}"
 }

@@ -3,6 +3,7 @@ import ./booking { Booking, can_meet, can_still_meet }
 import ./clock { Time, last_time }
 import ./course { Course, begins_well, continues, is_current, moved_on }
 import ./dish { Dish, is_one_second_on }
+import ./overruled { is_overruled }
 import ./pass { Pass }
 import ./schedule { Schedule }
 
@@ -91,6 +92,13 @@ pub spec fn is_holding(booking: Booking, held: Duty, now: Time) -> Bool {
     and course.is_for(booking, now)
     and booking.wants_dish(now)
     and (held.was_called or booking.rise <= now)
+}
+
+// Whether the dish has an overruled pass only if it had that pass before.
+pub spec fn takes_none_overruled(duty: Duty, before: Duty, schedule: Schedule, now: Time) -> Bool {
+  every it in schedule.bookings {
+    if duty.is_for(it, now) and is_overruled(it, schedule, now) { before.is_for(it, now) }
+  }
 }
 
 // While no higher pass can call, any course leaves time for them all.

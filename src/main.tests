@@ -1123,9 +1123,15 @@ test "a carrier that's asked for as another client advances ends when its reply 
 }
 
 // Compares each reply with the model's, and the status and the timeline after it.
-fn compare_with_model(seed: u64, has_priorities: Bool, has_carriers: Bool = false) {
+fn compare_with_model(
+  seed: u64,
+  has_priorities: Bool,
+  has_carriers: Bool = false,
+  has_rivals: Bool = false,
+) {
   var rng = random.new(seed)
   var mount = callers.some_mount(edit rng)
+  if has_rivals { mount.azimuth_speed /= 5 }  // So that the dish has to leave well ahead.
   settings: List<Text> = [
     "--listen",
     "127.0.0.1:8090",
@@ -1139,7 +1145,12 @@ fn compare_with_model(seed: u64, has_priorities: Bool, has_carriers: Bool = fals
 
   scenarios.run(main, settings: settings, () => {
     for _ in 0..callers.run_size {
-      exchange = callers.some_exchange(edit rng, edit mount, has_priorities, has_carriers)
+      exchange = if has_rivals and rng.below(3) != 0 {
+        callers.book_rival(edit rng, edit mount)
+      } else {
+        callers.some_exchange(edit rng, edit mount, has_priorities, has_carriers)
+      }
+
       reply = ask(exchange.request)
       brief = if reply.words().list() is ["error", code, ..] { "error {code}" } else { reply }
       expect (exchange.request, brief) == (exchange.request, exchange.reply)
@@ -1174,4 +1185,12 @@ test "with carriers, every reply agrees with the model" (seed: u64) with scenari
 
 test "with carriers, every reply agrees with the model in the known runs" with scenarios {
   compare_with_model(u64(each(0..callers.known_seeds)), has_priorities: true, has_carriers: true)
+}
+
+test "with many short rivals, every reply agrees with the model" (seed: u64) with scenarios {
+  compare_with_model(seed, has_priorities: true, has_rivals: true)
+}
+
+test "with many short rivals, every reply agrees with the model in the known runs" with scenarios {
+  compare_with_model(u64(each(0..callers.known_seeds)), has_priorities: true, has_rivals: true)
 }

@@ -178,9 +178,16 @@ fn Model.caller_over(self, flight: Flight) -> Flight? {
   trial.dish = trial.moved_dish()
   trial.now += 1
   trial.way = none
-  callers = @hopefuls().filter(it => it.rank() > flight.rank() and not trial.can_meet(it))
+  callers = @hopefuls().filter(
+    it => it.rank() > flight.rank() and not @rises_under_higher(it) and not trial.can_meet(it)
+  )
   top = try callers.map(it => it.rank()).max()
   @first_to_rise(callers.filter(it => it.rank() == top))
+}
+
+fn Model.rises_under_higher(self, flight: Flight) -> Bool {
+  up_then = @hopefuls().filter(it => it.rise() <= flight.rise() < it.set())
+  up_then.any(it => it.rank() > flight.rank())
 }
 
 // Turns a copy of the dish to the flight's rising point, to see whether it's there as it rises.

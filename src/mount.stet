@@ -6,7 +6,7 @@ import ./course { can_follow, is_current, twist_on }
 import ./dish { Dish, Limits }
 import ./duty {
   Duty, is_booked, is_for_dish, is_holding, is_on_time, is_recent, is_safe_until, is_soonest,
-  is_steered, leaves_time, stays_safe,
+  is_steered, leaves_time, stays_safe, takes_none_overruled,
 }
 import ./handover
 import ./pass { Pass }
@@ -50,6 +50,8 @@ pub type Mount {
   }
   // A pass keeps its one course until it's interrupted. `advance` is made of ticks.
   claim every method except [advance] { is_steered(@duty.course, old @duty.course, @now, @dish) }
+  // The dish never leaves anything for a pass that will rise while a higher one is up.
+  claim every method except [advance] { takes_none_overruled(@duty, old @duty, @schedule, @now) }
   claim if is_waiting(@wind, @now) { @wind.speed < 50 }
   // Nothing but the wind or the clock begins or ends a stow.
   claim every method except [set_wind] { @wind == old @wind }
