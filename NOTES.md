@@ -36,7 +36,7 @@ None.
 - A pass with a priority that's hidden throughout is never up. It's still listed, and under way.
 - Whether the dish would be late for a pass is judged by the way around that it would choose from
   where it will be in a second. If turning to that pass would make it late for a higher one, it goes
-  to the higher one.
+  to the higher one, with the exception in rule 9.
 - If a skyline hides the pass that's being followed, so that it has yet to rise, the dish decides
   afresh.
 - A stowed dish has no pass, so after a stow it has none to keep among equals.

@@ -134,6 +134,11 @@ second would keep it from being exactly at that one's rising point as it rises. 
 as up for as long as it keeps the dish. If several call at once, the highest wins, then the first to
 rise, and then as above. The dish never leaves early for an equal.
 
+Nor does it leave early for a pass that's *overruled*, which is one that will rise in a second in
+which a still higher one is up. Only risings and settings count, by the present bookings and skyline,
+and a pass that the dish has already left for keeps it. So the dish may still leave for a pass and be
+called on before that rises, by a higher one that rises later. The seconds that it gave up are lost.
+
 **Warning: a pass that the dish left early for keeps the dish from an equal that rises sooner,** even
 if neither has a priority. So booking a pass of priority 1 can cost one without a priority all of its
 time. After `pass near 200,0,30 205,0,30` and `pass far 210,120,30 300,120,30`, both are followed. With
@@ -153,10 +158,11 @@ These are proved of the mount, for every input:
 - **Rising and setting.** A pass with a priority is up from the first second in which the present
   skyline doesn't hide it through the last.
 - **Who gets the dish.** The dish never spends a second on a pass while a higher one is up, or if
-  that second would leave it late for one. As the clock runs, it leaves a pass that's up only for a
-  higher one. It never has a pass that has set, and unless it's stowed it has some pass whenever one
-  is up or yet to rise. Unless it left early, it waits only when none is up, and for the next to rise.
-  If no pass has been given a priority, it follows whichever is under way, unless it's stowed.
+  that second would leave it late for one that isn't overruled. It never turns to a pass that's
+  overruled. As the clock runs, it leaves a pass that's up only for a higher one. It never has a pass
+  that has set, and unless it's stowed it has some pass whenever one is up or yet to rise. Unless it
+  left early, it waits only when none is up, and for the next to rise. If no pass has been given a
+  priority, it follows whichever is under way, unless it's stowed.
 - **A plan's rows.** Each `begin` or `unwind` is a way around that the mount will be on, and each
   `unwind` is under way or still to come. A plan has at least one such row if the dish comes to
   follow its pass, and otherwise none.

@@ -30,17 +30,29 @@ pub spec fn is_booked(course: Course, schedule: Schedule, now: Time, until: Int)
   }
 }
 
-// Whether the dish could still be on time for every higher pass after a second on the course.
+// Whether the dish could still be on time for every higher pass after a second on the course, apart
+// from those that are overruled.
 pub spec fn leaves_time(course: Course, schedule: Schedule, now: Time, dish: Dish) -> Bool {
   every other in schedule.bookings {
-    if outranks(other, course.pass, now) {
+    if outranks(other, course.pass, now) and not is_overruled(other, schedule, now) {
       can_meet(other, moved_on(course, dish), other.rise - now - 1)
     }
   }
 }
 
-// Whether no higher pass can call before `until`, even if the dish turns away from it all the
-// while.
+// Whether the pass can't call before `until`, even if the dish turns away from it all the while.
+pub spec fn can_wait(
+  booking: Booking,
+  until: Int,
+  schedule: Schedule,
+  now: Time,
+  dish: Dish,
+) -> Bool {
+  can_meet(booking, dish, booking.rise - now - 2 * (until - now))
+    or (is_overruled(booking, schedule, now) and until <= booking.rise)
+}
+
+// Whether no higher pass can call before `until`.
 pub spec fn is_safe_until(
   until: Int,
   pass: Pass,
@@ -49,7 +61,7 @@ pub spec fn is_safe_until(
   dish: Dish,
 ) -> Bool {
   every other in schedule.bookings {
-    if outranks(other, pass, now) { can_meet(other, dish, other.rise - now - 2 * (until - now)) }
+    if outranks(other, pass, now) { can_wait(other, until, schedule, now, dish) }
   }
 }
 
@@ -108,7 +120,7 @@ pub proof fn is_on_time(course: Course, until: Int, schedule: Schedule, now: Tim
   claim leaves_time(course, schedule, now, dish)
 
   prove every other in schedule.bookings {
-    if outranks(other, course.pass, now) {
+    if outranks(other, course.pass, now) and not is_overruled(other, schedule, now) {
       can_meet(other, moved_on(course, dish), other.rise - now - 1)
     }
   } by {
@@ -122,7 +134,8 @@ pub proof fn is_on_time(course: Course, until: Int, schedule: Schedule, now: Tim
   }
 }
 
-// A second passing, whichever way the dish turns, brings no call forward.
+// A second passing, whichever way the dish turns, brings no call forward. `rest` is what it leaves
+// of the schedule.
 pub proof fn stays_safe(
   until: Int,
   pass: Pass,
@@ -130,16 +143,18 @@ pub proof fn stays_safe(
   now: Time,
   dish: Dish,
   next: Dish,
+  rest: Schedule,
 ) {
+  require every it in rest.bookings { schedule.bookings.has(it) }
+  require every it in schedule.bookings { it.pass.end() <= now + 1 or rest.bookings.has(it) }
   require now < last_time
+    and now + 1 < until
     and is_one_second_on(next, dish)
     and is_safe_until(until, pass, schedule, now, dish)
-  claim is_safe_until(until, pass, schedule, now + 1, next)
+  claim is_safe_until(until, pass, rest, now + 1, next)
 
-  prove every other in schedule.bookings {
-    if outranks(other, pass, now + 1) {
-      can_meet(other, next, other.rise - (now + 1) - 2 * (until - (now + 1)))
-    }
+  prove every other in rest.bookings {
+    if outranks(other, pass, now + 1) { can_wait(other, until, rest, now + 1, next) }
   } by {
     can_still_meet(
       other,

@@ -4,9 +4,10 @@ import ./clock { Time, last_time }
 import ./course { Course, is_current, moved_on }
 import ./dish { Dish }
 import ./duty {
-  Duty, is_booked, is_for_dish, is_holding, is_on_time, is_recent, is_safe_until, is_soonest,
-  is_steered, leaves_time, outranks,
+  Duty, can_wait, is_booked, is_for_dish, is_holding, is_on_time, is_recent, is_safe_until,
+  is_soonest, is_steered, leaves_time, outranks, takes_none_overruled,
 }
+import ./overruled { Survey, is_overruled, is_survey_of }
 import ./schedule { Schedule }
 
 // Returns what the dish should do in the coming second. `held` is what it has been doing.
@@ -14,6 +15,7 @@ pub fn decide(schedule: Schedule, held: Duty, now: Time, dish: Dish) -> Duty {
   proved require is_recent(held, schedule, now, dish) and is_for_dish(schedule, dish)
   claim (result.course is none) == every it in schedule.bookings { not it.wants_dish(now) }
   claim is_steered(result.course, held.course, now, dish)
+  claim takes_none_overruled(result, held, schedule, now)
   claim if result.course is some(course) {
     course.limit == dish.limits.twist
       and is_current(course, now)
@@ -43,6 +45,7 @@ pub fn decide(schedule: Schedule, held: Duty, now: Time, dish: Dish) -> Duty {
   loop {
     invariant schedule.bookings.has(booking) and booking.wants_dish(now)
     invariant was_called or is_soonest(booking.rise, schedule, now)
+    invariant held.is_for(booking, now) or not is_overruled(booking, schedule, now)
     invariant every it in schedule.bookings {
       if is_holding(it, held, now) {
         booking.pass == it.pass or booking.pass.rank() > it.pass.rank()
@@ -120,8 +123,8 @@ fn first_in_line(schedule: Schedule, held: Duty, now: Time) -> Frozen<Booking>? 
   best
 }
 
-// Of the higher passes that a second on this course would make the dish late for, returns the one
-// that comes first.
+// Of the higher passes that a second on this course would make the dish late for, and that aren't
+// overruled, returns the one that comes first.
 fn first_caller(
   schedule: Schedule,
   course: Course,
@@ -136,6 +139,7 @@ fn first_caller(
   claim if result is some(caller) {
     schedule.bookings.has(caller)
       and outranks(caller, course.pass, now)
+      and not is_overruled(caller, schedule, now)
       and not can_meet(caller, moved_on(course, dish), caller.rise - now - 1)
   }
 
@@ -147,15 +151,19 @@ fn first_caller(
     can_meet_in_time(it, next, it.rise - now - 1)
   }
 
-  var best: Frozen<Booking>? = none
+  var best: Frozen<Booking>? = none, survey = Survey.new()
   for at, booking in near {
+    invariant is_survey_of(survey, schedule) and survey.at <= at
     invariant if best is some(caller) {
       schedule.bookings.has(caller)
         and outranks(caller, course.pass, now)
+        and not is_overruled(caller, schedule, now)
         and not can_meet(caller, next, caller.rise - now - 1)
     } else {
       every i in 0..at {
-        if outranks(near[i], course.pass, now) { can_meet(near[i], next, near[i].rise - now - 1) }
+        if outranks(near[i], course.pass, now) and not is_overruled(near[i], schedule, now) {
+          can_meet(near[i], next, near[i].rise - now - 1)
+        }
       }
     }
 
@@ -168,7 +176,7 @@ fn first_caller(
       continue
     }
 
-    best = booking
+    if not survey.finds_overruled(schedule, at, now) { best = booking }
   }
 
   best
@@ -185,18 +193,24 @@ fn next_review(schedule: Schedule, holder: Booking, now: Time, dish: Dish) -> In
   // The time that the dish has to spare for a pass falls by at most two each second: one for the
   // clock, and one for turning the wrong way.
   longest_slew = dish.longest_slew()
+  var survey = Survey.new()
   for at, booking in schedule.bookings {
+    invariant is_survey_of(survey, schedule) and survey.at <= at
     invariant every i in 0..at {
       other = schedule.bookings[i]
-      if outranks(other, holder.pass, now) {
-        can_meet(other, dish, other.rise - now - 2 * (review_at - now))
-      }
+      if outranks(other, holder.pass, now) { can_wait(other, review_at, schedule, now, dish) }
     }
 
     if booking.pass.start - now - longest_slew >= 2 * (review_at - now) { break }
     if booking.pass.rank() > holder.pass.rank() and booking.wants_dish(now) {
       to_spare = booking.rise - now - booking.slew_from(dish)
-      review_at = min(review_at, now + to_spare.floor_div(2))
+      call_at = now + to_spare.floor_div(2)
+      if call_at >= review_at { continue }
+      review_at = if survey.finds_overruled(schedule, at, now) {
+        min(review_at, booking.rise)
+      } else {
+        call_at
+      }
     }
   }
 

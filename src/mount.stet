@@ -9,6 +9,7 @@ import ./duty {
   is_steered, leaves_time, stays_safe, takes_none_overruled,
 }
 import ./handover
+import ./overruled { is_overruled }
 import ./pass { Pass }
 import ./refusal { Refusal }
 import ./schedule { Schedule, can_book }
@@ -187,7 +188,10 @@ pub fn Mount.tick(edit self) {
     steer(edit @duty, @schedule, @wind, @now, @dish)
   } else if edit @duty.course is some(course) {
     course.follow(@now, @dish)
-    proof stays_safe(before.duty.review_at, course.pass, @schedule, before.now, before.dish, @dish)
+    proof stays_safe(
+      before.duty.review_at, course.pass, before.schedule, before.now, before.dish, @dish,
+      @schedule,
+    )
     proof is_on_time(course, before.duty.review_at, @schedule, @now, @dish)
   }
 }
@@ -218,13 +222,16 @@ pub fn Mount.next_dish(self) -> Dish {
       )
   }
 
-  // No second is spent on a pass while a higher one is up, or if it leaves the dish late for one.
+  // No second is spent on a pass while a higher one is up, or if it leaves the dish late for one
+  // that isn't overruled.
   claim every other in @schedule.bookings {
     if @duty.course is some(course)
         and other.pass.rank() > course.pass.rank()
         and other.rise < other.set
         and @now < other.set {
-      @now < other.rise and can_meet(other, result, other.rise - (@now + 1))
+      @now < other.rise
+        and (can_meet(other, result, other.rise - (@now + 1))
+          or is_overruled(other, @schedule, @now))
     }
   }
 
