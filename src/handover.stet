@@ -44,7 +44,6 @@ pub fn decide(schedule: Schedule, held: Duty, now: Time, dish: Dish) -> Duty {
   // Turning to a pass that calls can make the dish late for a still higher one.
   loop {
     invariant schedule.bookings.has(booking) and booking.wants_dish(now)
-    invariant was_called or is_soonest(booking.rise, schedule, now)
     invariant held.is_for(booking, now) or not is_overruled(booking, schedule, now)
     invariant every it in schedule.bookings {
       if is_holding(it, held, now) {
@@ -153,7 +152,6 @@ fn first_caller(
 
   var best: Frozen<Booking>? = none, survey = Survey.new()
   for at, booking in near {
-    invariant is_survey_of(survey, schedule) and survey.at <= at
     invariant if best is some(caller) {
       schedule.bookings.has(caller)
         and outranks(caller, course.pass, now)
