@@ -94,6 +94,22 @@ fn try_full_server(client: net.Conn, edit rng: Rng, longest: Int) {
   ask(client, "pass worst {points}")
 }
 
+// Passes of this length take the most memory for their time, so they can fill even 512 MB.
+fn try_large_full_server(client: net.Conn) {
+  var count = 0
+  while book(
+    client,
+    "pass p{count} priority=1 {count / 16 * 4097},0,10 {(count / 16 + 1) * 4097},90,40",
+  ) {
+    count += 1
+  }
+
+  tasks.limit_waits(20s, () => {
+    ask(client, "skyline {List.filled(1000, "170,190,1").join(" ")}")
+    ask(client, "passes", "ok passes={count}")
+  })
+}
+
 fn try_too_little_memory(megabytes: Int) {
   run = exec.run(driver.command([]), driver.with_memory(megabytes), timeout: 10s)
   if run.status is not :exited(1) or not run.error.contains("at least 48 MB") {
@@ -109,6 +125,12 @@ fn main() {
       try_full_server(connect(), edit rng, longest)
       stop(server)
     }
+  }
+
+  for megabytes in 320..=512 by 32 {
+    server = start(megabytes: megabytes)
+    try_large_full_server(connect())
+    stop(server)
   }
 
   small = start(megabytes: 64)
