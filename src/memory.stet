@@ -8,7 +8,8 @@ import server/listener
 pub const least_megabytes = 48
 
 // Enough to build the longest reply, a plan with an unwind and a gap for each second of a day.
-const for_report = 16 << 20
+// Its lists take up to 6 MB, and its text up to 8.
+const for_report = 14 << 20
 
 // What can be added once the last pass is booked: a skyline, a connection's buffers, and freed
 // memory that still counts as in use.
@@ -24,8 +25,9 @@ pub fn has_room_to_book() -> Bool {
   limit = runtime.read(:memory_limit) else return true
   in_use = runtime.read(:memory_long_lived) else panic("memory that has a limit is measured")
 
-  // A listener keeps the last quarter for reading requests.
-  config.has_memory_for_growth() and in_use + margin + for_report <= limit / 4 * 3
+  // By measurement, `reserve_memory` goes up to this share of the limit. test/memory.stet checks
+  // it.
+  config.has_memory_for_growth() and in_use + margin + for_report <= limit / 64 * 47
 }
 
 // Waits for as long as other clients' requests hold the room. The listener alone would give up.
