@@ -53,6 +53,16 @@ test "the clock can't go back, leap too far or run off its end" with scenarios {
   })
 }
 
+test "a line may end in CR LF, but an empty one isn't a command" with scenarios {
+  with_server(() => {
+    expect write_bytes("terminal", "advance 5\r\n", 1s).bytes() == "ok time=5\n"
+    reply = write_bytes("terminal", "\nadvance 5\n", 1s)
+    expect reply.bytes() == "error unknown_command that isn't a command\n"
+    expect reply.is_closed()
+    expect status("time") == "time=5"
+  })
+}
+
 test "a line that isn't a command closes the connection" with scenarios {
   with_server(() => {
     reply = write_bytes("stranger", "{each("hello", "")}\nadvance 5\n", 1s)
@@ -91,6 +101,17 @@ test "passes are listed in order of time, until they end or are canceled" with s
     expect ask("advance 200") == "ok time=200"
     expect ask("passes") == "pass late 300 400\nok passes=1"
     expect refusal_of("cancel early") == "no_such_pass"
+  })
+}
+
+test "a name is free just as its pass ends" with scenarios {
+  with_server(() => {
+    send(["pass a 100,0,30 200,0,30"])
+    advance(199)
+    expect refusal_of("pass a 200,0,30 300,0,30") == "name_taken"
+    advance(1)
+    send(["pass a 200,0,30 300,0,30"])
+    expect ask("plan a") == "begin 201 0.000\nok unwinds=0 gaps=0 lost=0 covered=100"
   })
 }
 
@@ -617,6 +638,47 @@ test "among equals the dish keeps its pass, and else takes the last to set" with
   })
 }
 
+test "among equals it's the last to set, and not the last to end" with scenarios {
+  with_server(() => {
+    send([
+      "skyline 80,100,40",
+      "pass first priority=5 50,0,30 100,0,30",
+      "pass a priority=5 100,0,30 200,100,30",
+      "pass b priority=5 100,10,30 190,10,30",
+    ])
+    expect ask("timeline 0 300")
+      == "follow first 50 100 50\nfollow b 100 190 88\nok stretches=2 covered=138"
+  })
+}
+
+test "names go by their bytes, in a list and in a tie" with scenarios {
+  with_server(() => {
+    send([
+      "pass first priority=5 50,0,30 100,0,30",
+      "pass a priority=5 100,0,30 200,0,30",
+      "pass Z priority=5 100,0,30 200,0,30",
+    ])
+    expect ask("passes") == """
+      pass first 50 100 priority=5
+      pass Z 100 200 priority=5
+      pass a 100 200 priority=5
+      ok passes=3
+      """
+
+    expect ask("timeline 100 200") == "follow Z 100 200 100\nok stretches=1 covered=100"
+  })
+}
+
+test "after a stow, the dish has no pass to keep among equals" with scenarios {
+  with_server(() => {
+    send(["pass a priority=5 100,0,30 600,0,30", "pass b priority=5 120,60,30 700,60,30"])
+    advance(150)
+    expect status("mode pass") == "mode=tracking pass=a"
+    send(["wind 70", "wind 0"])
+    expect ask("timeline 150 800") == "follow b 450 700 230\nok stretches=1 covered=230"
+  })
+}
+
 test "of passes that rise together, the dish waits for the one that it would follow"
     with scenarios {
   with_server(() => {
@@ -827,6 +889,36 @@ test "the dish leaves its wait for a pass, which then has no begin" with scenari
   })
 }
 
+test "of equals that call at once, the first to rise wins" with scenarios {
+  with_server(() => {
+    send([
+      "pass base priority=1 100,0,30 400,0,30",
+      "pass x priority=5 200,60,30 300,60,30",
+      "pass y priority=5 210,120,30 300,120,30",
+    ])
+    advance(189)
+    expect status("mode pass") == "mode=tracking pass=base"
+    advance(1)
+    expect status("mode pass") == "mode=preparing pass=x"
+    expect ask("timeline 190 400")
+      == "follow x 200 300 100\nfollow base 300 400 90\nok stretches=2 covered=190"
+  })
+}
+
+test "of passes that call at once, the highest wins, though it rises later" with scenarios {
+  with_server(() => {
+    send([
+      "pass base priority=1 100,0,30 400,0,30",
+      "pass x priority=5 200,60,30 300,60,30",
+      "pass y priority=9 210,120,30 300,120,30",
+    ])
+    advance(190)
+    expect status("mode pass") == "mode=preparing pass=y"
+    expect ask("timeline 190 400")
+      == "follow y 210 300 90\nfollow base 300 400 80\nok stretches=2 covered=170"
+  })
+}
+
 test "turning to one pass never makes the dish late for a still higher one" with scenarios {
   with_server(() => {
     // At 190 only mid calls, but one second toward it would leave top out of reach.
@@ -879,6 +971,18 @@ test "the dish doesn't leave early for a pass that rises while a higher one is u
     advance(190)
     expect status("mode pass") == "mode=tracking pass=low"
     send(["cancel high"])
+    expect status("mode pass") == "mode=preparing pass=mid"
+    expect ask("plan mid")
+      == "begin 210 -180.000\ngap 210 220 slewing\nok unwinds=0 gaps=1 lost=10 covered=80"
+  })
+}
+
+test "a pass is no longer overruled once a skyline hides the higher one" with scenarios {
+  with_server(() => {
+    send([low_in_north, "pass high priority=9 205,30,30 400,30,30", mid_in_south])
+    advance(190)
+    expect status("mode pass") == "mode=tracking pass=low"
+    send(["skyline 20,40,40"])
     expect status("mode pass") == "mode=preparing pass=mid"
     expect ask("plan mid")
       == "begin 210 -180.000\ngap 210 220 slewing\nok unwinds=0 gaps=1 lost=10 covered=80"
