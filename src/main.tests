@@ -4,38 +4,22 @@ import tasks
 import server/scenarios { checkpoint, send_sigterm, write_bytes }
 import ./callers
 import ./model { degrees }
+import ./scenes/client { advance, ask, ask_as, carrier, refusal_of, send, status }
 
-fn with_server(scenario: fn()) {
-  scenarios.run(main, settings: ["--listen", "127.0.0.1:8090"], scenario)
+pub fn with_options(options: List<Text>, scene: fn()) {
+  scenarios.run(main, settings: ["--listen", "127.0.0.1:8090"] + options, scene)
 }
 
-// Sends a request on the named connection, and returns the reply without its last newline.
-fn ask_as(connection: Str, request: Str) -> Text {
-  write_bytes(connection, "{request}\n", 1s).bytes().utf8_lossy().trim_suffix("\n")
-}
-
-fn ask(request: Str) -> Text { ask_as("scheduler", request) }
-
-// Returns the code in a refusal, or else the whole reply.
-fn refusal_of(request: Str) -> Text {
-  reply = ask(request)
-  if reply.words().list() is ["error", code, ..] { code } else { reply }
-}
-
-// Returns just the named fields of the status, as in "time=0 mode=idle".
-fn status(names: Str) -> Text {
-  reply = ask("status")
-  reply.words().filter(field => names.words().has(field.cut('=').0)).join(" ")
-}
+pub fn with_server(scene: fn()) { with_options([], scene) }
 
 test "clients share a clock, which moves only when it's told to" with scenarios {
   with_server(() => {
     expect ask_as("other", "advance 90") == "ok time=90"
     scenarios.wait(10s)
     expect status("time") == "time=90"
-    expect ask("reset 1800000000") == "ok"
+    send(["reset 1800000000"])
     expect ask("advance 1") == "ok time=1800000001"
-    expect ask("reset") == "ok"
+    send(["reset"])
     expect status("time") == "time=0"
   })
 }
@@ -46,7 +30,7 @@ test "the clock can't go back, leap too far or run off its end" with scenarios {
     expect refusal_of("advance -1") == "bad_time"
     expect refusal_of("advance 99999999999999999999") == "bad_time"
     expect refusal_of("advance 1209601") == "too_far_ahead"
-    expect ask("reset 99999999999") == "ok"
+    send(["reset 99999999999"])
     expect refusal_of("advance 2") == "too_far_ahead"
     expect ask("advance 1") == "ok time=100000000000"
     expect status("time") == "time=100000000000"
@@ -92,12 +76,14 @@ test "a shutdown doesn't wait for an idle client" with scenarios {
 
 test "passes are listed in order of time, until they end or are canceled" with scenarios {
   with_server(() => {
-    expect ask("pass late 300,0,10 400,20,10") == "ok"
-    expect ask("pass early 100,0,10 150,5.125,45 200,20,10") == "ok"
-    expect ask("pass between 200,0,10 300,360,90") == "ok"
+    send([
+      "pass late 300,0,10 400,20,10",
+      "pass early 100,0,10 150,5.125,45 200,20,10",
+      "pass between 200,0,10 300,360,90",
+    ])
     expect ask("passes")
       == "pass early 100 200\npass between 200 300\npass late 300 400\nok passes=3"
-    expect ask("cancel between") == "ok"
+    send(["cancel between"])
     expect ask("advance 200") == "ok time=200"
     expect ask("passes") == "pass late 300 400\nok passes=1"
     expect refusal_of("cancel early") == "no_such_pass"
@@ -117,8 +103,7 @@ test "a name is free just as its pass ends" with scenarios {
 
 test "a pass that's refused changes nothing" with scenarios {
   with_server(() => {
-    expect ask("reset 50") == "ok"
-    expect ask("pass a 100,0,10 200,20,10") == "ok"
+    send(["reset 50", "pass a 100,0,10 200,20,10"])
     expect refusal_of("pass") == "bad_arguments"
     expect refusal_of("pass 300,0,10 400,0,10") == "bad_name"
     expect refusal_of("pass - 300,0,10 400,0,10") == "bad_name"
@@ -153,10 +138,6 @@ test "of the clients that book the same time at once, only one gets it" with sce
 
 const low = "pass low priority=1 100,90,30 400,120,30"
 const high = "pass high priority=9 200,220,30 260,226,30"
-
-fn send(requests: [Str]) {
-  for request in requests { expect (request, ask(request)) == (request, "ok") }
-}
 
 test "passes with a priority may overlap, and are listed by start and then name" with scenarios {
   with_server(() => {
@@ -223,12 +204,10 @@ test "of the clients that book a second's last places at once, only so many get 
   })
 }
 
-fn advance(seconds: Int) { expect ask("advance {seconds}").starts_with("ok") }
-
 test "the dish goes the long way around to begin a pass that would overwind it" with scenarios {
   with_server(() => {
     expect status("mode pass twist elevation") == "mode=idle pass=- elevation=90.000 twist=0.000"
-    expect ask("pass a 100,100,10 200,200,60 300,300,10") == "ok"
+    send(["pass a 100,100,10 200,200,60 300,300,10"])
     advance(10)
     expect status("mode pass twist elevation")
       == "mode=preparing pass=a elevation=60.000 twist=-60.000"
@@ -243,7 +222,7 @@ test "the dish goes the long way around to begin a pass that would overwind it" 
 
 test "the dish unwinds at the limit if no way around is enough" with scenarios {
   with_server(() => {
-    expect ask("pass a 100,0,30 250,150,30 400,300,30 550,90,30") == "ok"
+    send(["pass a 100,0,30 250,150,30 400,300,30 550,90,30"])
     advance(369)
     expect status("mode twist") == "mode=tracking twist=269.000"
     advance(1)
@@ -262,8 +241,7 @@ test "if both ways around will do, the dish takes the one nearer to where it is"
       ("100,100,30 200,160,30", "300,190,30 400,200,30", "190.000"),
       ("100,260,30 200,200,30", "300,170,30 400,160,30", "-190.000"),
     )
-    expect ask("pass earlier {earlier}") == "ok"
-    expect ask("pass later {later}") == "ok"
+    send(["pass earlier {earlier}", "pass later {later}"])
     expect ask("plan later") == "begin 300 {begin}\nok unwinds=0 gaps=0 lost=0 covered=100"
     advance(300)
     expect status("pass twist") == "pass=later twist={begin}"
@@ -271,11 +249,11 @@ test "if both ways around will do, the dish takes the one nearer to where it is"
 }
 
 test "a dish that may turn far unwinds by one turn, if that will do" with scenarios {
-  scenarios.run(main, settings: ["--listen", "127.0.0.1:8090", "--twist-limit", "540"], () => {
+  with_options(["--twist-limit", "540"], () => {
     // The satellite turns 1200° at 1° a second, from the limit on one side to 120° past the other.
     sign = each(1, -1)
     points = List.filled_by(11, i => "{100 + 120 * i},{(180 + sign * 120 * i).floor_mod(360)},30")
-    expect ask("pass a {points.join(" ")}") == "ok"
+    send(["pass a {points.join(" ")}"])
     expect ask("plan a")
       .starts_with("begin 100 {sign * -540}.000\nunwind 1181 {sign * 181}.000\ngap")
     advance(1300)
@@ -285,41 +263,36 @@ test "a dish that may turn far unwinds by one turn, if that will do" with scenar
 
 test "the dish turns to an earlier pass, and stops when none is left" with scenarios {
   with_server(() => {
-    expect ask("pass late 500,90,30 600,100,30") == "ok"
+    send(["pass late 500,90,30 600,100,30"])
     advance(20)
-    expect ask("pass early 100,10,30 200,20,30") == "ok"
+    send(["pass early 100,10,30 200,20,30"])
     advance(20)
     expect status("pass twist") == "pass=early twist=10.000"
-    expect ask("cancel early") == "ok"
+    send(["cancel early"])
     advance(1)
     expect status("pass twist") == "pass=late twist=16.000"
-    expect ask("cancel late") == "ok"
+    send(["cancel late"])
     advance(1)
     expect status("mode twist") == "mode=idle twist=16.000"
   })
 }
 
 test "options set the mount's limits, which a reset keeps" with scenarios {
-  settings = [
-    "--listen", "127.0.0.1:8090",
-    "--twist-limit", "360",
-    "--azimuth-speed", "2.5",
-    "--elevation-speed", "0.5",
-  ]
-
-  scenarios.run(main, settings: settings, () => {
-    expect ask("reset") == "ok"
-    expect ask("pass a 100,100,10 200,200,60 300,300,10") == "ok"
-    advance(10)
-    expect status("twist elevation") == "elevation=85.000 twist=25.000"
-  })
+  with_options(
+    ["--twist-limit", "360", "--azimuth-speed", "2.5", "--elevation-speed", "0.5"],
+    () => {
+      send(["reset", "pass a 100,100,10 200,200,60 300,300,10"])
+      advance(10)
+      expect status("twist elevation") == "elevation=85.000 twist=25.000"
+    },
+  )
 }
 
 const link = "pointing_error signal transmitter outage"
 
 test "the signal fades as a satellite outruns the dish, and then the link is lost" with scenarios {
   with_server(() => {
-    expect ask("pass a 100,0,10 110,0,43") == "ok"
+    send(["pass a 100,0,10 110,0,43"])
     advance(99)
     expect status(link) == "pointing_error=- signal=- transmitter=off outage=no_pass"
     advance(1)
@@ -335,23 +308,22 @@ test "the signal fades as a satellite outruns the dish, and then the link is los
 
 test "a new skyline takes effect at once, and a refused one doesn't" with scenarios {
   with_server(() => {
-    expect ask("pass a 100,0,10 200,100,10") == "ok"
+    send(["pass a 100,0,10 200,100,10"])
     advance(150)
-    expect ask("skyline 0,360,2 40,60,10.001") == "ok"
+    send(["skyline 0,360,2 40,60,10.001"])
     expect status(link) == "pointing_error=0.000 signal=- transmitter=off outage=skyline"
     expect refusal_of("skyline 0,360,2 40,60") == "bad_obstacle"
     expect refusal_of("skyline 0,361,2") == "bad_azimuth"
     expect refusal_of("skyline 0,360,91") == "bad_elevation"
     expect status("transmitter") == "transmitter=off"
-    expect ask("skyline") == "ok"
+    send(["skyline"])
     expect status("transmitter") == "transmitter=on"
   })
 }
 
 test "the transmitter is silent while the dish sweeps past a thin mast" with scenarios {
   with_server(() => {
-    expect ask("skyline 50.4,50.6,20") == "ok"
-    expect ask("pass a 100,0,10 200,100,10") == "ok"
+    send(["skyline 50.4,50.6,20", "pass a 100,0,10 200,100,10"])
     advance(149)
     for transmitter in ["on", "off", "on"] {
       expect status("transmitter") == "transmitter={transmitter}"
@@ -362,8 +334,7 @@ test "the transmitter is silent while the dish sweeps past a thin mast" with sce
 
 test "the transmitter is silent while the dish lags behind a hill" with scenarios {
   with_server(() => {
-    expect ask("skyline 0,360,16.5") == "ok"
-    expect ask("pass a 100,0,10 110,0,43") == "ok"
+    send(["skyline 0,360,16.5", "pass a 100,0,10 110,0,43"])
     advance(102)  // The satellite is at 16.6°, and in the beam.
     expect status("elevation transmitter outage")
       == "elevation=16.000 transmitter=off outage=skyline"
@@ -374,25 +345,22 @@ test "a second with several reasons for a gap is given the first of them" with s
   with_server(() => {
     // The dish is late, and the satellite is behind a mast at the end of one second and the start
     // of the next.
-    expect ask("skyline 105,105,20") == "ok"
-    expect ask("pass late 0,100,10 10,110,10") == "ok"
+    send(["skyline 105,105,20", "pass late 0,100,10 10,110,10"])
     expect ask("gaps 0 10")
       == "gap 0 4 slewing\ngap 4 6 skyline\ngap 6 10 slewing\nok gaps=3 lost=10"
 
     // The dish sweeps through a tower that the satellite never meets.
-    expect ask("skyline 10,50,89") == "ok"
+    send(["skyline 10,50,89"])
     expect ask("gaps 0 10") == "gap 0 10 slewing\nok gaps=1 lost=10"
 
-    expect ask("skyline 0,360,90") == "ok"
-    expect ask("wind 70") == "ok"
+    send(["skyline 0,360,90", "wind 70"])
     expect ask("gaps 0 20") == "gap 0 10 wind\ngap 10 20 no_pass\nok gaps=2 lost=20"
   })
 }
 
 test "a satellite that sets or rises in a second is hidden for all of it" with scenarios {
   with_server(() => {
-    expect ask("skyline 0,360,7.5") == "ok"
-    expect ask("pass late 0,0,10 5,0,5 10,0,10") == "ok"
+    send(["skyline 0,360,7.5", "pass late 0,0,10 5,0,5 10,0,10"])
     expect ask("gaps 0 10")
       == "gap 0 2 slewing\ngap 2 8 skyline\ngap 8 10 slewing\nok gaps=3 lost=10"
   })
@@ -401,8 +369,7 @@ test "a satellite that sets or rises in a second is hidden for all of it" with s
 test "a hidden satellite comes before unwinding, and that before a hidden aim" with scenarios {
   with_server(() => {
     // The dish swings back through both sheds, and the satellite passes behind the second.
-    expect ask("skyline 200,210,35 280,290,35") == "ok"
-    expect ask("pass a 100,0,30 250,150,30 400,300,30 550,90,30") == "ok"
+    send(["skyline 200,210,35 280,290,35", "pass a 100,0,30 250,150,30 400,300,30 550,90,30"])
     expect ask("gaps 360 430")
       == "gap 370 379 unwinding\ngap 379 391 skyline\ngap 391 422 unwinding\nok gaps=3 lost=52"
   })
@@ -410,7 +377,7 @@ test "a hidden satellite comes before unwinding, and that before a hidden aim" w
 
 test "high wind stows the dish, which takes up the pass again once it's calm" with scenarios {
   with_server(() => {
-    expect ask("pass a 100,0,30 1100,100,30") == "ok"
+    send(["pass a 100,0,30 1100,100,30"])
     advance(200)
     expect refusal_of("wind {each("-1", "501", "70.5")}") == "bad_wind"
     expect ask_as("weather", "wind 70") == "ok"
@@ -433,11 +400,10 @@ test "the transmitter stays silent after a gust, though the dish is still on the
     with scenarios {
   with_server(() => {
     // The satellite climbs as fast as the dish stows, so the beam would hold all the way up.
-    expect ask("pass a 100,0,30 120,0,90 500,0,90") == "ok"
+    send(["pass a 100,0,30 120,0,90 500,0,90"])
     advance(100)
     expect status("transmitter") == "transmitter=on"
-    expect ask("wind 70") == "ok"
-    expect ask("wind {each(0, 49)}") == "ok"
+    send(["wind 70", "wind {each(0, 49)}"])
     expect status("mode pointing_error signal transmitter outage")
       == "mode=stowing pointing_error=0.000 signal=- transmitter=off outage=wind"
     expect ask("gaps 100 500") == "gap 100 400 wind\nok gaps=1 lost=300"
@@ -451,11 +417,10 @@ test "the transmitter stays silent after a gust, though the dish is still on the
 test "after a stow, what's left of a pass is followed without unwinding if it can be"
     with scenarios {
   with_server(() => {
-    expect ask("pass a 100,0,30 400,150,30 700,300,30 1000,90,30") == "ok"
+    send(["pass a 100,0,30 400,150,30 700,300,30 1000,90,30"])
     advance(150)
     expect status("twist") == "twist=25.000"
-    expect ask("wind 90") == "ok"
-    expect ask("wind 0") == "ok"
+    send(["wind 90", "wind 0"])
     advance(450)
     expect status("twist transmitter") == "twist=-110.000 transmitter=on"
   })
@@ -463,9 +428,11 @@ test "after a stow, what's left of a pass is followed without unwinding if it ca
 
 test "a plan gives the way around, each unwind and each gap" with scenarios {
   with_server(() => {
-    expect ask("skyline 20,30,35") == "ok"
-    expect ask("pass a 100,0,30 250,150,30 400,300,30 550,90,30") == "ok"
-    expect ask("pass b 560,100,30 660,200,30 760,300,30") == "ok"
+    send([
+      "skyline 20,30,35",
+      "pass a 100,0,30 250,150,30 400,300,30 550,90,30",
+      "pass b 560,100,30 660,200,30 760,300,30",
+    ])
     expect ask("plan a") == """
       begin 100 0.000
       unwind 371 -89.000
@@ -491,7 +458,7 @@ test "a plan gives the way around, each unwind and each gap" with scenarios {
 
 test "the plan of a pass that's under way starts with the leg that the dish is on" with scenarios {
   with_server(() => {
-    expect ask("pass a 100,0,30 250,150,30 400,300,30 550,90,30") == "ok"
+    send(["pass a 100,0,30 250,150,30 400,300,30 550,90,30"])
     advance(200)
     expect ask("plan a") == """
       begin 100 0.000
@@ -507,7 +474,7 @@ test "the plan of a pass that's under way starts with the leg that the dish is o
 
 test "a plan counts an unwind until it's over, and no longer" with scenarios {
   with_server(() => {
-    expect ask("pass a 100,0,30 250,150,30 400,300,30 550,90,30 700,240,30 850,30,30") == "ok"
+    send(["pass a 100,0,30 250,150,30 400,300,30 550,90,30 700,240,30 850,30,30"])
     advance(421)
     expect status("mode") == "mode=unwinding"
     expect ask("plan a") == """
@@ -531,12 +498,12 @@ test "a plan counts an unwind until it's over, and no longer" with scenarios {
 
 test "gaps include the time between passes, and take the wind to stay as it is" with scenarios {
   with_server(() => {
-    expect ask("pass a 100,0,87 500,40,87") == "ok"
+    send(["pass a 100,0,87 500,40,87"])
     expect ask("gaps 50 600") == "gap 50 100 no_pass\ngap 500 600 no_pass\nok gaps=2 lost=150"
     expect ask("gaps 100 500") == "ok gaps=0 lost=0"
-    expect ask("wind 80") == "ok"
+    send(["wind 80"])
     expect ask("plan a") == "gap 100 500 wind\nok unwinds=0 gaps=1 lost=400 covered=0"
-    expect ask("wind 10") == "ok"
+    send(["wind 10"])
 
     // A second after it comes out, the dish is 14° off in azimuth, which is 0.74° across the sky.
     expect ask("gaps 100 500") == "gap 100 300 wind\ngap 300 301 slewing\nok gaps=2 lost=201"
@@ -547,7 +514,7 @@ test "gaps and timelines are predicted for at most a day, within the next two we
     with scenarios {
   with_server(() => {
     verb = each("gaps", "timeline")
-    expect ask("reset 10") == "ok"
+    send(["reset 10"])
     expect refusal_of("{verb} 10") == "bad_arguments"
     expect refusal_of("{verb} 9 20") == "in_the_past"
     expect refusal_of("{verb} 20 20") == "out_of_order"
@@ -560,8 +527,7 @@ test "a timeline lists the stretches in which each pass is followed, cut to the 
     with scenarios {
   with_server(() => {
     expect ask("timeline 0 100") == "ok stretches=0 covered=0"
-    expect ask("pass a 100,0,30 200,10,30") == "ok"
-    expect ask("pass b 200,70,30 300,70,30") == "ok"
+    send(["pass a 100,0,30 200,10,30", "pass b 200,70,30 300,70,30"])
     expect ask("timeline 0 400")
       == "follow a 100 200 100\nfollow b 200 300 90\nok stretches=2 covered=190"
     expect ask("timeline 150 205")
@@ -581,32 +547,30 @@ test "an upload that's cut off books nothing" with scenarios {
 test "a reset forgets the passes, the skyline and the wind" with scenarios {
   with_server(() => {
     fresh = ask("status")
-    expect ask("pass a 100,90,30 200,100,30") == "ok"
-    expect ask("skyline 0,360,90") == "ok"
+    send(["pass a 100,90,30 200,100,30", "skyline 0,360,90"])
     advance(150)
-    expect ask("wind 70") == "ok"
-    expect ask("reset") == "ok"
+    send(["wind 70", "reset"])
     expect ask("status") == fresh
-    expect ask("pass a 100,90,30 200,100,30") == "ok"
+    send(["pass a 100,90,30 200,100,30"])
     expect ask("gaps 100 200") == "ok gaps=0 lost=0"
   })
 }
 
 test "the last obstacle of the largest skyline silences the transmitter" with scenarios {
   with_server(() => {
-    expect ask("pass a 100,50,10 200,50,10") == "ok"
+    send(["pass a 100,50,10 200,50,10"])
     advance(100)
     others = "200,210,20 ".repeat(999)
     expect refusal_of("skyline {others}200,210,20 40,60,20") == "too_many_obstacles"
     expect status("transmitter") == "transmitter=on"
-    expect ask("skyline {others}40,60,20") == "ok"
+    send(["skyline {others}40,60,20"])
     expect status("transmitter") == "transmitter=off"
   })
 }
 
 test "a plan that's made as the wind rises is of the mount before that, or after" with scenarios {
   with_server(() => {
-    expect ask("pass a 100,0,30 200,10,30") == "ok"
+    send(["pass a 100,0,30 200,10,30"])
     calm = "begin 100 0.000\nok unwinds=0 gaps=0 lost=0 covered=100"
     windy = "gap 100 200 wind\nok unwinds=0 gaps=1 lost=100 covered=0"
     requests = ["plan a", "wind 70", "advance 50"]
@@ -1054,8 +1018,6 @@ test "the dish may leave for a pass, and be called on before that rises" with sc
   })
 }
 
-fn carrier(seconds: Int) { expect ask("carrier {seconds}").starts_with("ok until=") }
-
 test "an idle dish sends a carrier for just the time that's asked for" with scenarios {
   with_server(() => {
     expect ask("carrier 10") == "ok until=10"
@@ -1236,9 +1198,7 @@ fn compare_with_model(
   var rng = random.new(seed)
   var mount = callers.some_mount(edit rng)
   if has_rivals { mount.azimuth_speed /= 5 }  // So that the dish has to leave well ahead.
-  settings: List<Text> = [
-    "--listen",
-    "127.0.0.1:8090",
+  options: List<Text> = [
     "--twist-limit",
     degrees(mount.limit),
     "--azimuth-speed",
@@ -1247,7 +1207,7 @@ fn compare_with_model(
     degrees(mount.elevation_speed),
   ]
 
-  scenarios.run(main, settings: settings, () => {
+  with_options(options, () => {
     for _ in 0..callers.run_size {
       exchange = if has_rivals and rng.below(3) != 0 {
         callers.book_rival(edit rng, edit mount)
