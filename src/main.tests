@@ -5,6 +5,7 @@ import server/scenarios { checkpoint, send_sigterm, write_bytes }
 import ./callers
 import ./model { degrees }
 import ./scenes/client { advance, ask, ask_as, carrier, refusal_of, send, status }
+import ./scenes/passes { overwinding, routine, urgent }
 
 pub fn with_options(options: List<Text>, scene: fn()) {
   scenarios.run(main, settings: ["--listen", "127.0.0.1:8090"] + options, scene)
@@ -136,21 +137,19 @@ test "of the clients that book the same time at once, only one gets it" with sce
   })
 }
 
-const low = "pass low priority=1 100,90,30 400,120,30"
-const high = "pass high priority=9 200,220,30 260,226,30"
-
 test "passes with a priority may overlap, and are listed by start and then name" with scenarios {
   with_server(() => {
-    send([high, low])
-    expect ask("passes") == "pass low 100 400 priority=1\npass high 200 260 priority=9\nok passes=2"
+    send([urgent, routine])
+    expect ask("passes")
+      == "pass routine 100 400 priority=1\npass urgent 200 260 priority=9\nok passes=2"
     send(["pass a9 priority=5 100,0,30 150,0,30", "pass a10 priority=2 100,0,30 500,0,30"])
     send(["pass fixed 500,0,30 600,0,30"])
     advance(149)
     expect ask("passes") == """
       pass a10 100 500 priority=2
       pass a9 100 150 priority=5
-      pass low 100 400 priority=1
-      pass high 200 260 priority=9
+      pass routine 100 400 priority=1
+      pass urgent 200 260 priority=9
       pass fixed 500 600
       ok passes=5
       """
@@ -163,7 +162,7 @@ test "passes with a priority may overlap, and are listed by start and then name"
 
 test "a priority is 1 to 9, and a pass without one overlaps nothing" with scenarios {
   with_server(() => {
-    send([low, "pass fixed 400,0,30 500,0,30"])
+    send([routine, "pass fixed 400,0,30 500,0,30"])
     expect refusal_of("pass x 399,0,30 400,0,30") == "overlap"
     expect refusal_of("pass y priority=9 499,0,30 600,0,30") == "overlap"
     for priority in ["0", "10", "", "-1", "1.5", "high"] {
@@ -173,7 +172,7 @@ test "a priority is 1 to 9, and a pass without one overlaps nothing" with scenar
     expect refusal_of("pass priority=1 700,0,30 800,0,30") == "bad_name"
     expect refusal_of("pass z priority=1") == "too_few_points"
     expect refusal_of("pass z 700,0,30 800,0,30 priority=1") == "bad_point"
-    expect ask("passes") == "pass low 100 400 priority=1\npass fixed 400 500\nok passes=2"
+    expect ask("passes") == "pass routine 100 400 priority=1\npass fixed 400 500\nok passes=2"
   })
 }
 
@@ -222,7 +221,7 @@ test "the dish goes the long way around to begin a pass that would overwind it" 
 
 test "the dish unwinds at the limit if no way around is enough" with scenarios {
   with_server(() => {
-    send(["pass a 100,0,30 250,150,30 400,300,30 550,90,30"])
+    send([overwinding])
     advance(369)
     expect status("mode twist") == "mode=tracking twist=269.000"
     advance(1)
@@ -369,7 +368,7 @@ test "a satellite that sets or rises in a second is hidden for all of it" with s
 test "a hidden satellite comes before unwinding, and that before a hidden aim" with scenarios {
   with_server(() => {
     // The dish swings back through both sheds, and the satellite passes behind the second.
-    send(["skyline 200,210,35 280,290,35", "pass a 100,0,30 250,150,30 400,300,30 550,90,30"])
+    send(["skyline 200,210,35 280,290,35", overwinding])
     expect ask("gaps 360 430")
       == "gap 370 379 unwinding\ngap 379 391 skyline\ngap 391 422 unwinding\nok gaps=3 lost=52"
   })
@@ -428,12 +427,8 @@ test "after a stow, what's left of a pass is followed without unwinding if it ca
 
 test "a plan gives the way around, each unwind and each gap" with scenarios {
   with_server(() => {
-    send([
-      "skyline 20,30,35",
-      "pass a 100,0,30 250,150,30 400,300,30 550,90,30",
-      "pass b 560,100,30 660,200,30 760,300,30",
-    ])
-    expect ask("plan a") == """
+    send(["skyline 20,30,35", overwinding, "pass b 560,100,30 660,200,30 760,300,30"])
+    expect ask("plan overwinding") == """
       begin 100 0.000
       unwind 371 -89.000
       gap 119 131 skyline
@@ -442,7 +437,8 @@ test "a plan gives the way around, each unwind and each gap" with scenarios {
       ok unwinds=1 gaps=3 lost=76 covered=374
       """
 
-    // The dish is at 90° when a ends. It gives up the start of b so that it needn't unwind.
+    // The dish is at 90° when the first pass ends. It gives up the start of b so that it needn't
+    // unwind.
     expect ask("plan b") == """
       begin 560 -260.000
       gap 560 602 slewing
@@ -452,15 +448,15 @@ test "a plan gives the way around, each unwind and each gap" with scenarios {
     expect status("time twist") == "time=0 twist=0.000"
     advance(580)
     expect ask("plan b").ends_with("gap 580 602 slewing\nok unwinds=0 gaps=1 lost=22 covered=158")
-    expect refusal_of("plan a") == "no_such_pass"
+    expect refusal_of("plan overwinding") == "no_such_pass"
   })
 }
 
 test "the plan of a pass that's under way starts with the leg that the dish is on" with scenarios {
   with_server(() => {
-    send(["pass a 100,0,30 250,150,30 400,300,30 550,90,30"])
+    send([overwinding])
     advance(200)
-    expect ask("plan a") == """
+    expect ask("plan overwinding") == """
       begin 100 0.000
       unwind 371 -89.000
       gap 370 422 unwinding
@@ -468,16 +464,16 @@ test "the plan of a pass that's under way starts with the leg that the dish is o
       """
 
     advance(300)
-    expect ask("plan a") == "begin 371 -89.000\nok unwinds=0 gaps=0 lost=0 covered=50"
+    expect ask("plan overwinding") == "begin 371 -89.000\nok unwinds=0 gaps=0 lost=0 covered=50"
   })
 }
 
 test "a plan counts an unwind until it's over, and no longer" with scenarios {
   with_server(() => {
-    send(["pass a 100,0,30 250,150,30 400,300,30 550,90,30 700,240,30 850,30,30"])
+    send(["{overwinding} 700,240,30 850,30,30"])
     advance(421)
     expect status("mode") == "mode=unwinding"
-    expect ask("plan a") == """
+    expect ask("plan overwinding") == """
       unwind 371 -89.000
       unwind 731 -89.000
       gap 421 422 unwinding
@@ -487,7 +483,7 @@ test "a plan counts an unwind until it's over, and no longer" with scenarios {
 
     advance(1)
     expect status("mode") == "mode=tracking"
-    expect ask("plan a") == """
+    expect ask("plan overwinding") == """
       begin 371 -89.000
       unwind 731 -89.000
       gap 730 782 unwinding
@@ -662,13 +658,13 @@ test "of passes that rise together, the dish waits for the one that it would fol
 test "a stow reports on the first pass listed, and the highest gets the dish after it"
     with scenarios {
   with_server(() => {
-    send([low, "pass high priority=9 350,220,30 600,220,30"])
+    send([routine, "pass high priority=9 350,220,30 600,220,30"])
     advance(150)
     send(["wind 70", "wind 0"])
     expect ask("timeline 150 600") == "follow high 450 600 129\nok stretches=1 covered=129"
     expect ask("gaps 150 600") == "gap 150 450 wind\ngap 450 471 slewing\nok gaps=2 lost=321"
     advance(220)
-    expect status("mode pass pointing_error") == "mode=stowed pass=low pointing_error=60.000"
+    expect status("mode pass pointing_error") == "mode=stowed pass=routine pointing_error=60.000"
   })
 }
 
@@ -701,9 +697,9 @@ test "a pass with a priority gets no dish time before it rises or after it sets"
 
 test "a pass that's hidden throughout never gets the dish" with scenarios {
   with_server(() => {
-    send(["skyline 0,360,40", low])
+    send(["skyline 0,360,40", routine])
     expect status("mode pass") == "mode=idle pass=-"
-    expect ask("plan low") == "gap 100 400 skyline\nok unwinds=0 gaps=1 lost=300 covered=0"
+    expect ask("plan routine") == "gap 100 400 skyline\nok unwinds=0 gaps=1 lost=300 covered=0"
     expect ask("timeline 0 500") == "ok stretches=0 covered=0"
   })
 }
@@ -742,16 +738,16 @@ test "the dish decides afresh if a skyline moves the rising that it's waiting fo
 
 test "the dish leaves a pass early to be on time for a higher one, and goes back" with scenarios {
   with_server(() => {
-    send([low, high])
+    send([routine, urgent])
     expect ask("timeline 0 500") == """
-      follow low 100 179 79
-      follow high 200 260 60
-      follow low 260 400 120
+      follow routine 100 179 79
+      follow urgent 200 260 60
+      follow routine 260 400 120
       ok stretches=3 covered=259
       """
 
     expect ask("gaps 100 400") == "gap 179 200 handover\ngap 260 280 slewing\nok gaps=2 lost=41"
-    expect ask("plan low") == """
+    expect ask("plan routine") == """
       begin 100 90.000
       begin 261 106.100
       gap 179 260 busy
@@ -759,19 +755,19 @@ test "the dish leaves a pass early to be on time for a higher one, and goes back
       ok unwinds=0 gaps=2 lost=101 covered=199
       """
 
-    expect ask("plan high") == "begin 200 220.000\nok unwinds=0 gaps=0 lost=0 covered=60"
+    expect ask("plan urgent") == "begin 200 220.000\nok unwinds=0 gaps=0 lost=0 covered=60"
   })
 }
 
 test "a handover is given up as soon as its pass is canceled" with scenarios {
   with_server(() => {
-    send([low, high])
+    send([routine, urgent])
     advance(190)
     expect ask("status")
-      == "ok time=190 mode=preparing pass=high azimuth=163.900 elevation=30.000 twist=163.900"
+      == "ok time=190 mode=preparing pass=urgent azimuth=163.900 elevation=30.000 twist=163.900"
         + " pointing_error=- signal=- transmitter=off outage=handover wind=0"
-    send(["cancel high"])
-    expect ask("plan low")
+    send(["cancel urgent"])
+    expect ask("plan routine")
       == "begin 191 99.100\ngap 190 201 slewing\nok unwinds=0 gaps=1 lost=11 covered=199"
   })
 }
@@ -825,15 +821,15 @@ test "each handover chooses its way around by the cables, and from where the dis
 
 test "the dish leaves early for a pass without a priority" with scenarios {
   with_server(() => {
-    send([low, "pass fixed 400,0,30 500,0,30"])
+    send([routine, "pass fixed 400,0,30 500,0,30"])
     expect ask("timeline 0 600")
-      == "follow low 100 380 280\nfollow fixed 400 500 100\nok stretches=2 covered=380"
+      == "follow routine 100 380 280\nfollow fixed 400 500 100\nok stretches=2 covered=380"
   })
 }
 
 test "the dish leaves at once for a higher pass that it's too late for" with scenarios {
   with_server(() => {
-    send([low])
+    send([routine])
     advance(150)
     send(["pass rush priority=2 155,215,30 200,215,30"])
     expect status("mode pass outage") == "mode=preparing pass=rush outage=handover"
@@ -910,24 +906,23 @@ test "a pass that the dish left early for keeps it from an equal that rises soon
 
 test "a pass no longer counts as up once a skyline moves its rising" with scenarios {
   with_server(() => {
-    send([low, high])
+    send([routine, urgent])
     advance(185)
     send(["skyline 300,310,40"])
-    expect status("pass") == "pass=high"
+    expect status("pass") == "pass=urgent"
     send(["skyline 220,224,40"])
-    expect status("pass") == "pass=low"
+    expect status("pass") == "pass=routine"
   })
 }
 
-// The dish needs 30 seconds to turn from one of these to the other.
-const low_in_north = "pass low priority=1 100,0,30 200,0,30"
-const mid_in_south = "pass mid priority=5 210,180,30 300,180,30"
-
-const high_in_north = "pass high priority=9 200,0,30 400,0,30"
+// Low and high are in the north, and mid is in the south, which is 30 seconds' turn away.
+const low = "pass low priority=1 100,0,30 200,0,30"
+const mid = "pass mid priority=5 210,180,30 300,180,30"
+const high = "pass high priority=9 200,0,30 400,0,30"
 
 test "the dish doesn't leave early for a pass that rises while a higher one is up" with scenarios {
   with_server(() => {
-    send([low_in_north, high_in_north, mid_in_south])
+    send([low, high, mid])
     expect ask("timeline 0 500")
       == "follow low 100 200 100\nfollow high 200 400 200\nok stretches=2 covered=300"
     expect ask("plan low") == "begin 100 0.000\nok unwinds=0 gaps=0 lost=0 covered=100"
@@ -943,7 +938,7 @@ test "the dish doesn't leave early for a pass that rises while a higher one is u
 
 test "a pass is no longer overruled once a skyline hides the higher one" with scenarios {
   with_server(() => {
-    send([low_in_north, "pass high priority=9 205,30,30 400,30,30", mid_in_south])
+    send([low, "pass high priority=9 205,30,30 400,30,30", mid])
     advance(190)
     expect status("mode pass") == "mode=tracking pass=low"
     send(["skyline 20,40,40"])
@@ -962,7 +957,7 @@ test "the higher pass has to be up in the very second that the other rises" with
   )
 
   with_server(() => {
-    send([low_in_north, mid_in_south, "pass high priority=9 {rise},0,30 {set},0,30"])
+    send([low, mid, "pass high priority=9 {rise},0,30 {set},0,30"])
     rows = stretches.split(',').map(stretch => "follow {stretch}\n")
     expect ask("timeline 0 500") == "{rows.join("")}ok stretches={rows.size} covered={covered}"
   })
@@ -970,7 +965,7 @@ test "the higher pass has to be up in the very second that the other rises" with
 
 test "the dish leaves early for a pass that rises while an equal is up" with scenarios {
   with_server(() => {
-    send([low_in_north, mid_in_south, "pass high priority=5 200,0,30 400,0,30"])
+    send([low, mid, "pass high priority=5 200,0,30 400,0,30"])
     expect ask("timeline 0 500")
       == "follow low 100 180 80\nfollow mid 210 300 90\nfollow high 300 400 70\n"
         + "ok stretches=3 covered=240"
@@ -980,7 +975,7 @@ test "the dish leaves early for a pass that rises while an equal is up" with sce
 test "the dish leaves early for a pass though a higher one is under way, if that's never up"
     with scenarios {
   with_server(() => {
-    send([low_in_north, mid_in_south])
+    send([low, mid])
     send(["skyline 80,100,40", "pass high priority=9 200,90,30 400,90,30"])
     expect ask("timeline 0 500")
       == "follow low 100 180 80\nfollow mid 210 300 90\nok stretches=2 covered=170"
@@ -990,7 +985,7 @@ test "the dish leaves early for a pass though a higher one is under way, if that
 test "a higher pass that starts later counts, if it's up by the other's rising" with scenarios {
   with_server(() => {
     send(["skyline 170,190,30", "pass mid priority=5 190,180,10 210,180,30 300,180,30"])
-    send([low_in_north, high_in_north])
+    send([low, high])
     expect ask("timeline 0 500")
       == "follow low 100 200 100\nfollow high 200 400 200\nok stretches=2 covered=300"
   })
@@ -999,9 +994,9 @@ test "a higher pass that starts later counts, if it's up by the other's rising" 
 test "a pass that the dish has already left for keeps it when a higher one is booked"
     with scenarios {
   with_server(() => {
-    send([low_in_north, mid_in_south])
+    send([low, mid])
     advance(185)
-    send([high_in_north])
+    send([high])
     expect ask("status")
       == "ok time=185 mode=preparing pass=mid azimuth=330.000 elevation=30.000 twist=-30.000"
         + " pointing_error=- signal=- transmitter=off outage=handover wind=0"
@@ -1011,7 +1006,7 @@ test "a pass that the dish has already left for keeps it when a higher one is bo
 
 test "the dish may leave for a pass, and be called on before that rises" with scenarios {
   with_server(() => {
-    send([low_in_north, mid_in_south, "pass high priority=9 211,0,30 400,0,30"])
+    send([low, mid, "pass high priority=9 211,0,30 400,0,30"])
     advance(185)
     expect status("pass outage") == "pass=mid outage=handover"
     expect ask("plan mid") == "gap 210 300 busy\nok unwinds=0 gaps=1 lost=90 covered=0"
@@ -1033,27 +1028,27 @@ test "an idle dish sends a carrier for just the time that's asked for" with scen
 
 test "a carrier is sent while the dish prepares, and gives way to a link" with scenarios {
   with_server(() => {
-    send([low])
+    send([routine])
     advance(5)
     expect ask("carrier 200") == "ok until=205"
     expect ask("status")
-      == "ok time=5 mode=preparing pass=low azimuth=30.000 elevation=75.000 twist=30.000"
+      == "ok time=5 mode=preparing pass=routine azimuth=30.000 elevation=75.000 twist=30.000"
         + " pointing_error=- signal=- transmitter=carrier outage=no_pass wind=0"
     advance(95)
     expect ask("status")
-      == "ok time=100 mode=tracking pass=low azimuth=90.000 elevation=30.000 twist=90.000"
+      == "ok time=100 mode=tracking pass=routine azimuth=90.000 elevation=30.000 twist=90.000"
         + " pointing_error=0.000 signal=15.0 transmitter=on outage=- wind=0"
   })
 }
 
 test "a carrier is sent while the dish is off target" with scenarios {
   with_server(() => {
-    send([low, high])
+    send([routine, urgent])
     advance(170)
     carrier(100)
     advance(95)
     expect ask("status")
-      == "ok time=265 mode=tracking pass=low azimuth=196.000 elevation=30.000 twist=196.000"
+      == "ok time=265 mode=tracking pass=routine azimuth=196.000 elevation=30.000 twist=196.000"
         + " pointing_error=75.135 signal=- transmitter=carrier outage=slewing wind=0"
     advance(5)
     expect status("transmitter outage") == "transmitter=off outage=slewing"
@@ -1062,18 +1057,18 @@ test "a carrier is sent while the dish is off target" with scenarios {
 
 test "a carrier ends no gap, and covers no second" with scenarios {
   with_server(() => {
-    send([low, high])
-    plan = ask("plan low")
+    send([routine, urgent])
+    plan = ask("plan routine")
     carrier(600)
     expect ask("timeline 0 500") == """
-      follow low 100 179 79
-      follow high 200 260 60
-      follow low 260 400 120
+      follow routine 100 179 79
+      follow urgent 200 260 60
+      follow routine 260 400 120
       ok stretches=3 covered=259
       """
 
     expect ask("gaps 100 400") == "gap 179 200 handover\ngap 260 280 slewing\nok gaps=2 lost=41"
-    expect ask("plan low") == plan
+    expect ask("plan routine") == plan
   })
 }
 
@@ -1135,7 +1130,7 @@ test "a carrier is silent while an idle dish points below the skyline" with scen
 test "a carrier is silent while the dish sweeps past a thin mast" with scenarios {
   with_server(() => {
     // The dish goes from 30° to 36° in the second that begins at 5, on its way or already late.
-    (pass, outage) = each((low, "no_pass"), ("pass late 0,90,30 100,90,30", "slewing"))
+    (pass, outage) = each((routine, "no_pass"), ("pass late 0,90,30 100,90,30", "slewing"))
     send([pass, "skyline 32,33,80"])
     carrier(60)
     advance(4)
