@@ -1,7 +1,7 @@
-// These tests run the real main on a simulated network.
+// A scene is a test that runs the real main on a simulated network. Those here are about starting
+// and stopping, and src/scenes has a file for each other subject.
 import random
-import tasks
-import server/scenarios { checkpoint, send_sigterm, write_bytes }
+import server/scenarios { checkpoint, send_sigterm }
 import ./callers
 import ./model { degrees }
 import ./scenes/client { advance, ask, ask_as, carrier, refusal_of, send, status }
@@ -13,57 +13,6 @@ pub fn with_options(options: List<Text>, scene: fn()) {
 
 pub fn with_server(scene: fn()) { with_options([], scene) }
 
-test "clients share a clock, which moves only when it's told to" with scenarios {
-  with_server(() => {
-    expect ask_as("other", "advance 90") == "ok time=90"
-    scenarios.wait(10s)
-    expect status("time") == "time=90"
-    send(["reset 1800000000"])
-    expect ask("advance 1") == "ok time=1800000001"
-    send(["reset"])
-    expect status("time") == "time=0"
-  })
-}
-
-test "the clock can't go back, leap too far or run off its end" with scenarios {
-  with_server(() => {
-    expect refusal_of("advance") == "bad_arguments"
-    expect refusal_of("advance -1") == "bad_time"
-    expect refusal_of("advance 99999999999999999999") == "bad_time"
-    expect refusal_of("advance 1209601") == "too_far_ahead"
-    send(["reset 99999999999"])
-    expect refusal_of("advance 2") == "too_far_ahead"
-    expect ask("advance 1") == "ok time=100000000000"
-    expect status("time") == "time=100000000000"
-  })
-}
-
-test "a line may end in CR LF, but an empty one isn't a command" with scenarios {
-  with_server(() => {
-    expect write_bytes("terminal", "advance 5\r\n", 1s).bytes() == "ok time=5\n"
-    reply = write_bytes("terminal", "\nadvance 5\n", 1s)
-    expect reply.bytes() == "error unknown_command that isn't a command\n"
-    expect reply.is_closed()
-    expect status("time") == "time=5"
-  })
-}
-
-test "a line that isn't a command closes the connection" with scenarios {
-  with_server(() => {
-    reply = write_bytes("stranger", "{each("hello", "")}\nadvance 5\n", 1s)
-    expect reply.bytes() == "error unknown_command that isn't a command\n"
-    expect reply.is_closed()
-    expect status("time") == "time=0"
-  })
-}
-
-test "clients that advance at once each move the clock" with scenarios {
-  with_server(() => {
-    replies = simulate(only: [], () => tasks.map_index(3, i => ask_as("client-{i}", "advance 1")))
-    expect replies.sorted() == ["ok time=1", "ok time=2", "ok time=3"]
-  })
-}
-
 test "a shutdown doesn't wait for an idle client" with scenarios {
   with_server(() => {
     expect ask("advance 1") == "ok time=1"
@@ -72,134 +21,6 @@ test "a shutdown doesn't wait for an idle client" with scenarios {
     expect since.exit_codes() == [0]
     elapsed_ms = checkpoint().at - since.at
     expect elapsed_ms < 1000
-  })
-}
-
-test "passes are listed in order of time, until they end or are canceled" with scenarios {
-  with_server(() => {
-    send([
-      "pass late 300,0,10 400,20,10",
-      "pass early 100,0,10 150,5.125,45 200,20,10",
-      "pass between 200,0,10 300,360,90",
-    ])
-    expect ask("passes")
-      == "pass early 100 200\npass between 200 300\npass late 300 400\nok passes=3"
-    send(["cancel between"])
-    expect ask("advance 200") == "ok time=200"
-    expect ask("passes") == "pass late 300 400\nok passes=1"
-    expect refusal_of("cancel early") == "no_such_pass"
-  })
-}
-
-test "a name is free just as its pass ends" with scenarios {
-  with_server(() => {
-    send(["pass a 100,0,30 200,0,30"])
-    advance(199)
-    expect refusal_of("pass a 200,0,30 300,0,30") == "name_taken"
-    advance(1)
-    send(["pass a 200,0,30 300,0,30"])
-    expect ask("plan a") == "begin 201 0.000\nok unwinds=0 gaps=0 lost=0 covered=100"
-  })
-}
-
-test "a pass that's refused changes nothing" with scenarios {
-  with_server(() => {
-    send(["reset 50", "pass a 100,0,10 200,20,10"])
-    expect refusal_of("pass") == "bad_arguments"
-    expect refusal_of("pass 300,0,10 400,0,10") == "bad_name"
-    expect refusal_of("pass - 300,0,10 400,0,10") == "bad_name"
-    expect refusal_of("pass {"b".repeat(65)} 300,0,10 400,0,10") == "bad_name"
-    expect refusal_of("pass b 300,0,10") == "too_few_points"
-    expect refusal_of("pass b 300,0,10 400,0") == "bad_point"
-    expect refusal_of("pass b 300,0,10 400.5,0,10") == "bad_time"
-    expect refusal_of("pass b 300,0,10 400,360.001,10") == "bad_azimuth"
-    expect refusal_of("pass b 300,0,10 400,0.0001,10") == "bad_azimuth"
-    expect refusal_of("pass b 300,0,10 400,0,-0.001") == "bad_elevation"
-    expect refusal_of("pass b 300,0,10 300,1,10") == "out_of_order"
-    expect refusal_of("pass b 300,0,10 86701,1,10") == "longer_than_a_day"
-    expect refusal_of("pass b 49,0,10 60,1,10") == "in_the_past"
-    expect refusal_of("pass b 1209600,0,10 1209651,1,10") == "too_far_ahead"
-    expect refusal_of("pass a 300,0,10 400,1,10") == "name_taken"
-    expect refusal_of("pass b 199,0,10 400,1,10") == "overlap"
-    expect refusal_of("pass b 50,0,10 400,1,10") == "overlap"
-    expect ask("passes") == "pass a 100 200\nok passes=1"
-  })
-}
-
-test "of the clients that book the same time at once, only one gets it" with scenarios {
-  with_server(() => {
-    replies = simulate(only: [], () => {
-      tasks.map_index(3, i => ask_as("client-{i}", "pass p{i} 100,0,10 200,20,10"))
-    })
-
-    expect replies.count(reply => reply == "ok") == 1
-    expect replies.count(reply => reply.starts_with("error overlap")) == 2
-  })
-}
-
-test "passes with a priority may overlap, and are listed by start and then name" with scenarios {
-  with_server(() => {
-    send([urgent, routine])
-    expect ask("passes")
-      == "pass routine 100 400 priority=1\npass urgent 200 260 priority=9\nok passes=2"
-    send(["pass a9 priority=5 100,0,30 150,0,30", "pass a10 priority=2 100,0,30 500,0,30"])
-    send(["pass fixed 500,0,30 600,0,30"])
-    advance(149)
-    expect ask("passes") == """
-      pass a10 100 500 priority=2
-      pass a9 100 150 priority=5
-      pass routine 100 400 priority=1
-      pass urgent 200 260 priority=9
-      pass fixed 500 600
-      ok passes=5
-      """
-
-    // A pass is dropped as it ends, wherever it is in the list.
-    advance(251)
-    expect ask("passes") == "pass a10 100 500 priority=2\npass fixed 500 600\nok passes=2"
-  })
-}
-
-test "a priority is 1 to 9, and a pass without one overlaps nothing" with scenarios {
-  with_server(() => {
-    send([routine, "pass fixed 400,0,30 500,0,30"])
-    expect refusal_of("pass x 399,0,30 400,0,30") == "overlap"
-    expect refusal_of("pass y priority=9 499,0,30 600,0,30") == "overlap"
-    for priority in ["0", "10", "", "-1", "1.5", "high"] {
-      expect refusal_of("pass z priority={priority} 700,0,30 800,0,30") == "bad_priority"
-    }
-
-    expect refusal_of("pass priority=1 700,0,30 800,0,30") == "bad_name"
-    expect refusal_of("pass z priority=1") == "too_few_points"
-    expect refusal_of("pass z 700,0,30 800,0,30 priority=1") == "bad_point"
-    expect ask("passes") == "pass routine 100 400 priority=1\npass fixed 400 500\nok passes=2"
-  })
-}
-
-test "at most 16 passes are under way in any second" with scenarios {
-  with_server(() => {
-    for i in 0..16 { send(["pass p{i} priority=3 1000,0,30 1100,0,30"]) }
-    expect refusal_of("pass x priority=9 1099,0,30 1200,0,30") == "too_crowded"
-    expect refusal_of("pass x priority=9 900,0,30 1001,0,30") == "too_crowded"
-    expect refusal_of("pass x priority=9 900,0,30 1200,0,30") == "too_crowded"
-    expect refusal_of("pass x 1000,0,30 1100,0,30") == "overlap"
-    send(["pass x priority=9 1100,0,30 1200,0,30", "pass y priority=9 900,0,30 1000,0,30"])
-
-    // This overlaps 17 passes, but only 15 at a time.
-    send(["cancel p0", "pass z priority=1 900,0,30 1200,0,30"])
-  })
-}
-
-test "of the clients that book a second's last places at once, only so many get one"
-    with scenarios {
-  with_server(() => {
-    for i in 0..14 { send(["pass p{i} priority=3 100,0,30 200,0,30"]) }
-    replies = simulate(only: [], () => {
-      tasks.map_index(3, i => ask_as("client-{i}", "pass q{i} priority=5 199,0,10 300,20,10"))
-    })
-
-    expect replies.count(reply => reply == "ok") == 2
-    expect replies.count(reply => reply.starts_with("error too_crowded")) == 1
   })
 }
 
@@ -531,27 +352,6 @@ test "a timeline lists the stretches in which each pass is followed, cut to the 
   })
 }
 
-test "an upload that's cut off books nothing" with scenarios {
-  with_server(() => {
-    expect write_bytes("dropped", "pass a 100,0,10 200,20,1", 1s).bytes() == ""
-    scenarios.close("dropped")
-    scenarios.wait(1s)
-    expect ask("passes") == "ok passes=0"
-  })
-}
-
-test "a reset forgets the passes, the skyline and the wind" with scenarios {
-  with_server(() => {
-    fresh = ask("status")
-    send(["pass a 100,90,30 200,100,30", "skyline 0,360,90"])
-    advance(150)
-    send(["wind 70", "reset"])
-    expect ask("status") == fresh
-    send(["pass a 100,90,30 200,100,30"])
-    expect ask("gaps 100 200") == "ok gaps=0 lost=0"
-  })
-}
-
 test "the last obstacle of the largest skyline silences the transmitter" with scenarios {
   with_server(() => {
     send(["pass a 100,50,10 200,50,10"])
@@ -561,27 +361,6 @@ test "the last obstacle of the largest skyline silences the transmitter" with sc
     expect status("transmitter") == "transmitter=on"
     send(["skyline {others}40,60,20"])
     expect status("transmitter") == "transmitter=off"
-  })
-}
-
-test "a plan that's made as the wind rises is of the mount before that, or after" with scenarios {
-  with_server(() => {
-    send(["pass a 100,0,30 200,10,30"])
-    calm = "begin 100 0.000\nok unwinds=0 gaps=0 lost=0 covered=100"
-    windy = "gap 100 200 wind\nok unwinds=0 gaps=1 lost=100 covered=0"
-    requests = ["plan a", "wind 70", "advance 50"]
-    replies = simulate(only: [], () => tasks.map_index(3, i => ask_as("client-{i}", requests[i])))
-    expect replies[0] == calm or replies[0] == windy
-    expect replies[1..] == ["ok", "ok time=50"]
-    expect ask("plan a") == windy
-  })
-}
-
-test "a connection is closed after an hour's silence, and not before" with scenarios {
-  with_server(() => {
-    expect ask("advance 1") == "ok time=1"
-    expect not write_bytes("scheduler", "", 59m).is_closed()
-    expect write_bytes("scheduler", "", 2m).is_closed()
   })
 }
 
@@ -1167,19 +946,6 @@ test "a carrier is silent in high wind, and through the wait that follows" with 
       expect status("transmitter") == "transmitter={transmitter}"
       advance(1)
     }
-  })
-}
-
-test "a carrier that's asked for as another client advances ends when its reply says"
-    with scenarios {
-  with_server(() => {
-    requests = ["carrier 10", "advance 4"]
-    replies = simulate(only: [], () => tasks.map_index(2, i => ask_as("client-{i}", requests[i])))
-    expect replies[0] == "ok until=10" or replies[0] == "ok until=14"
-    advance(if replies[0] == "ok until=10" { 5 } else { 9 })
-    expect status("transmitter") == "transmitter=carrier"
-    advance(1)
-    expect status("transmitter") == "transmitter=off"
   })
 }
 
