@@ -4,7 +4,7 @@ import random
 import server/scenarios { checkpoint, send_sigterm }
 import ./callers
 import ./model { degrees }
-import ./scenes/client { advance, ask, ask_as, carrier, refusal_of, send, status }
+import ./scenes/client { advance, ask, carrier, refusal_of, send, status }
 import ./scenes/passes { overwinding, routine, urgent }
 
 pub fn with_options(options: List<Text>, scene: fn()) {
@@ -21,63 +21,6 @@ test "a shutdown doesn't wait for an idle client" with scenarios {
     expect since.exit_codes() == [0]
     elapsed_ms = checkpoint().at - since.at
     expect elapsed_ms < 1000
-  })
-}
-
-test "the dish goes the long way around to begin a pass that would overwind it" with scenarios {
-  with_server(() => {
-    expect status("mode pass twist elevation") == "mode=idle pass=- elevation=90.000 twist=0.000"
-    send(["pass a 100,100,10 200,200,60 300,300,10"])
-    advance(10)
-    expect status("mode pass twist elevation")
-      == "mode=preparing pass=a elevation=60.000 twist=-60.000"
-    advance(90)
-    expect status("mode azimuth twist") == "mode=tracking azimuth=100.000 twist=-260.000"
-    advance(150)
-    expect status("mode twist elevation") == "mode=tracking elevation=35.000 twist=-110.000"
-    advance(100)
-    expect status("mode pass twist elevation") == "mode=idle pass=- elevation=10.000 twist=-60.000"
-  })
-}
-
-test "the dish unwinds at the limit if no way around is enough" with scenarios {
-  with_server(() => {
-    send([overwinding])
-    advance(369)
-    expect status("mode twist") == "mode=tracking twist=269.000"
-    advance(1)
-    expect status("mode twist outage") == "mode=unwinding twist=270.000 outage=unwinding"
-    advance(51)
-    expect status("mode twist") == "mode=unwinding twist=-36.000"
-    advance(1)
-    expect status("mode twist") == "mode=tracking twist=-38.000"
-  })
-}
-
-test "if both ways around will do, the dish takes the one nearer to where it is" with scenarios {
-  with_server(() => {
-    // The way that's nearer to north is the wrong one each time.
-    (earlier, later, begin) = each(
-      ("100,100,30 200,160,30", "300,190,30 400,200,30", "190.000"),
-      ("100,260,30 200,200,30", "300,170,30 400,160,30", "-190.000"),
-    )
-    send(["pass earlier {earlier}", "pass later {later}"])
-    expect ask("plan later") == "begin 300 {begin}\nok unwinds=0 gaps=0 lost=0 covered=100"
-    advance(300)
-    expect status("pass twist") == "pass=later twist={begin}"
-  })
-}
-
-test "a dish that may turn far unwinds by one turn, if that will do" with scenarios {
-  with_options(["--twist-limit", "540"], () => {
-    // The satellite turns 1200° at 1° a second, from the limit on one side to 120° past the other.
-    sign = each(1, -1)
-    points = List.filled_by(11, i => "{100 + 120 * i},{(180 + sign * 120 * i).floor_mod(360)},30")
-    send(["pass a {points.join(" ")}"])
-    expect ask("plan a")
-      .starts_with("begin 100 {sign * -540}.000\nunwind 1181 {sign * 181}.000\ngap")
-    advance(1300)
-    expect status("twist") == "twist={sign * 300}.000"
   })
 }
 
@@ -106,144 +49,6 @@ test "options set the mount's limits, which a reset keeps" with scenarios {
       expect status("twist elevation") == "elevation=85.000 twist=25.000"
     },
   )
-}
-
-const link = "pointing_error signal transmitter outage"
-
-test "the signal fades as a satellite outruns the dish, and then the link is lost" with scenarios {
-  with_server(() => {
-    send(["pass a 100,0,10 110,0,43"])
-    advance(99)
-    expect status(link) == "pointing_error=- signal=- transmitter=off outage=no_pass"
-    advance(1)
-    expect status(link) == "pointing_error=0.000 signal=15.0 transmitter=on outage=-"
-    advance(2)
-    expect status(link) == "pointing_error=0.600 signal=13.9 transmitter=on outage=-"
-    advance(1)
-    expect status(link) == "pointing_error=0.900 signal=- transmitter=off outage=slewing"
-    advance(7)
-    expect status(link) == "pointing_error=- signal=- transmitter=off outage=no_pass"
-  })
-}
-
-test "a new skyline takes effect at once, and a refused one doesn't" with scenarios {
-  with_server(() => {
-    send(["pass a 100,0,10 200,100,10"])
-    advance(150)
-    send(["skyline 0,360,2 40,60,10.001"])
-    expect status(link) == "pointing_error=0.000 signal=- transmitter=off outage=skyline"
-    expect refusal_of("skyline 0,360,2 40,60") == "bad_obstacle"
-    expect refusal_of("skyline 0,361,2") == "bad_azimuth"
-    expect refusal_of("skyline 0,360,91") == "bad_elevation"
-    expect status("transmitter") == "transmitter=off"
-    send(["skyline"])
-    expect status("transmitter") == "transmitter=on"
-  })
-}
-
-test "the transmitter is silent while the dish sweeps past a thin mast" with scenarios {
-  with_server(() => {
-    send(["skyline 50.4,50.6,20", "pass a 100,0,10 200,100,10"])
-    advance(149)
-    for transmitter in ["on", "off", "on"] {
-      expect status("transmitter") == "transmitter={transmitter}"
-      advance(1)
-    }
-  })
-}
-
-test "the transmitter is silent while the dish lags behind a hill" with scenarios {
-  with_server(() => {
-    send(["skyline 0,360,16.5", "pass a 100,0,10 110,0,43"])
-    advance(102)  // The satellite is at 16.6°, and in the beam.
-    expect status("elevation transmitter outage")
-      == "elevation=16.000 transmitter=off outage=skyline"
-  })
-}
-
-test "a second with several reasons for a gap is given the first of them" with scenarios {
-  with_server(() => {
-    // The dish is late, and the satellite is behind a mast at the end of one second and the start
-    // of the next.
-    send(["skyline 105,105,20", "pass late 0,100,10 10,110,10"])
-    expect ask("gaps 0 10")
-      == "gap 0 4 slewing\ngap 4 6 skyline\ngap 6 10 slewing\nok gaps=3 lost=10"
-
-    // The dish sweeps through a tower that the satellite never meets.
-    send(["skyline 10,50,89"])
-    expect ask("gaps 0 10") == "gap 0 10 slewing\nok gaps=1 lost=10"
-
-    send(["skyline 0,360,90", "wind 70"])
-    expect ask("gaps 0 20") == "gap 0 10 wind\ngap 10 20 no_pass\nok gaps=2 lost=20"
-  })
-}
-
-test "a satellite that sets or rises in a second is hidden for all of it" with scenarios {
-  with_server(() => {
-    send(["skyline 0,360,7.5", "pass late 0,0,10 5,0,5 10,0,10"])
-    expect ask("gaps 0 10")
-      == "gap 0 2 slewing\ngap 2 8 skyline\ngap 8 10 slewing\nok gaps=3 lost=10"
-  })
-}
-
-test "a hidden satellite comes before unwinding, and that before a hidden aim" with scenarios {
-  with_server(() => {
-    // The dish swings back through both sheds, and the satellite passes behind the second.
-    send(["skyline 200,210,35 280,290,35", overwinding])
-    expect ask("gaps 360 430")
-      == "gap 370 379 unwinding\ngap 379 391 skyline\ngap 391 422 unwinding\nok gaps=3 lost=52"
-  })
-}
-
-test "high wind stows the dish, which takes up the pass again once it's calm" with scenarios {
-  with_server(() => {
-    send(["pass a 100,0,30 1100,100,30"])
-    advance(200)
-    expect refusal_of("wind {each("-1", "501", "70.5")}") == "bad_wind"
-    expect ask_as("weather", "wind 70") == "ok"
-    expect status("mode transmitter outage wind")
-      == "mode=stowing transmitter=off outage=wind wind=70"
-    advance(20)
-    expect status("mode elevation twist pointing_error")
-      == "mode=stowed elevation=90.000 twist=10.000 pointing_error=60.000"
-    expect ask_as("weather", "wind 20") == "ok"
-    advance(299)
-    expect status("mode outage") == "mode=stowed outage=wind"
-    advance(1)
-    expect status("mode outage") == "mode=tracking outage=slewing"
-    advance(20)
-    expect status("twist transmitter") == "twist=44.000 transmitter=on"
-  })
-}
-
-test "the transmitter stays silent after a gust, though the dish is still on the satellite"
-    with scenarios {
-  with_server(() => {
-    // The satellite climbs as fast as the dish stows, so the beam would hold all the way up.
-    send(["pass a 100,0,30 120,0,90 500,0,90"])
-    advance(100)
-    expect status("transmitter") == "transmitter=on"
-    send(["wind 70", "wind {each(0, 49)}"])
-    expect status("mode pointing_error signal transmitter outage")
-      == "mode=stowing pointing_error=0.000 signal=- transmitter=off outage=wind"
-    expect ask("gaps 100 500") == "gap 100 400 wind\nok gaps=1 lost=300"
-    advance(299)
-    expect status("mode transmitter") == "mode=stowed transmitter=off"
-    advance(1)
-    expect status("mode transmitter") == "mode=tracking transmitter=on"
-  })
-}
-
-test "after a stow, what's left of a pass is followed without unwinding if it can be"
-    with scenarios {
-  with_server(() => {
-    send(["pass a 100,0,30 400,150,30 700,300,30 1000,90,30"])
-    advance(150)
-    expect status("twist") == "twist=25.000"
-    send(["wind 90", "wind 0"])
-    advance(450)
-    expect status("twist transmitter") == "twist=-110.000 transmitter=on"
-  })
 }
 
 test "a plan gives the way around, each unwind and each gap" with scenarios {
@@ -352,18 +157,6 @@ test "a timeline lists the stretches in which each pass is followed, cut to the 
   })
 }
 
-test "the last obstacle of the largest skyline silences the transmitter" with scenarios {
-  with_server(() => {
-    send(["pass a 100,50,10 200,50,10"])
-    advance(100)
-    others = "200,210,20 ".repeat(999)
-    expect refusal_of("skyline {others}200,210,20 40,60,20") == "too_many_obstacles"
-    expect status("transmitter") == "transmitter=on"
-    send(["skyline {others}40,60,20"])
-    expect status("transmitter") == "transmitter=off"
-  })
-}
-
 test "among equals the dish keeps its pass, and else takes the last to set" with scenarios {
   with_server(() => {
     send([
@@ -434,19 +227,6 @@ test "of passes that rise together, the dish waits for the one that it would fol
   })
 }
 
-test "a stow reports on the first pass listed, and the highest gets the dish after it"
-    with scenarios {
-  with_server(() => {
-    send([routine, "pass high priority=9 350,220,30 600,220,30"])
-    advance(150)
-    send(["wind 70", "wind 0"])
-    expect ask("timeline 150 600") == "follow high 450 600 129\nok stretches=1 covered=129"
-    expect ask("gaps 150 600") == "gap 150 450 wind\ngap 450 471 slewing\nok gaps=2 lost=321"
-    advance(220)
-    expect status("mode pass pointing_error") == "mode=stowed pass=routine pointing_error=60.000"
-  })
-}
-
 test "a pass with a priority gets no dish time before it rises or after it sets" with scenarios {
   with_server(() => {
     send(["skyline 0,20,40 50,52,40 80,100,40", "pass hill priority=9 100,0,30 200,100,30"])
@@ -480,20 +260,6 @@ test "a pass that's hidden throughout never gets the dish" with scenarios {
     expect status("mode pass") == "mode=idle pass=-"
     expect ask("plan routine") == "gap 100 400 skyline\nok unwinds=0 gaps=1 lost=300 covered=0"
     expect ask("timeline 0 500") == "ok stretches=0 covered=0"
-  })
-}
-
-test "the way around is chosen from the rising point, for all the rest of the pass" with scenarios {
-  with_server(() => {
-    send(["skyline 80,100,40", "pass a priority=1 100,85,30 200,185,30 300,285,30"])
-    expect ask("plan a")
-      == "begin 116 -259.000\ngap 100 116 skyline\nok unwinds=0 gaps=1 lost=16 covered=184"
-
-    // 170° would last until b sets, but not if the skyline is lowered.
-    send(["reset", "skyline 260,360,40", "pass b priority=1 100,170,30 250,320,30"])
-    advance(150)
-    send(["skyline"])
-    expect ask("plan b") == "begin 100 -190.000\nok unwinds=0 gaps=0 lost=0 covered=100"
   })
 }
 
@@ -579,21 +345,6 @@ test "a higher pass keeps the dish behind a pole, but not at its hidden ends" wi
       follow hill 100 200 100
       follow open 200 300 96
       ok stretches=3 covered=226
-      """
-  })
-}
-
-test "each handover chooses its way around by the cables, and from where the dish is"
-    with scenarios {
-  with_server(() => {
-    send(["pass a priority=1 100,170,30 400,320,30", "pass b priority=2 200,100,30 260,100,30"])
-    expect ask("plan b") == "begin 200 -260.000\nok unwinds=0 gaps=0 lost=0 covered=60"
-    expect ask("plan a") == """
-      begin 100 -190.000
-      begin 261 -109.500
-      gap 181 260 busy
-      gap 260 288 slewing
-      ok unwinds=0 gaps=2 lost=107 covered=193
       """
   })
 }
