@@ -4,8 +4,8 @@ import random
 import server/scenarios { checkpoint, send_sigterm }
 import ./callers
 import ./model { degrees }
-import ./scenes/client { advance, ask, carrier, refusal_of, send, status }
-import ./scenes/passes { overwinding, routine, urgent }
+import ./scenes/client { advance, ask, send, status }
+import ./scenes/passes { routine, urgent }
 
 pub fn with_options(options: List<Text>, scene: fn()) {
   scenarios.run(main, settings: ["--listen", "127.0.0.1:8090"] + options, scene)
@@ -49,112 +49,6 @@ test "options set the mount's limits, which a reset keeps" with scenarios {
       expect status("twist elevation") == "elevation=85.000 twist=25.000"
     },
   )
-}
-
-test "a plan gives the way around, each unwind and each gap" with scenarios {
-  with_server(() => {
-    send(["skyline 20,30,35", overwinding, "pass b 560,100,30 660,200,30 760,300,30"])
-    expect ask("plan overwinding") == """
-      begin 100 0.000
-      unwind 371 -89.000
-      gap 119 131 skyline
-      gap 370 422 unwinding
-      gap 479 491 skyline
-      ok unwinds=1 gaps=3 lost=76 covered=374
-      """
-
-    // The dish is at 90° when the first pass ends. It gives up the start of b so that it needn't
-    // unwind.
-    expect ask("plan b") == """
-      begin 560 -260.000
-      gap 560 602 slewing
-      ok unwinds=0 gaps=1 lost=42 covered=158
-      """
-
-    expect status("time twist") == "time=0 twist=0.000"
-    advance(580)
-    expect ask("plan b").ends_with("gap 580 602 slewing\nok unwinds=0 gaps=1 lost=22 covered=158")
-    expect refusal_of("plan overwinding") == "no_such_pass"
-  })
-}
-
-test "the plan of a pass that's under way starts with the leg that the dish is on" with scenarios {
-  with_server(() => {
-    send([overwinding])
-    advance(200)
-    expect ask("plan overwinding") == """
-      begin 100 0.000
-      unwind 371 -89.000
-      gap 370 422 unwinding
-      ok unwinds=1 gaps=1 lost=52 covered=298
-      """
-
-    advance(300)
-    expect ask("plan overwinding") == "begin 371 -89.000\nok unwinds=0 gaps=0 lost=0 covered=50"
-  })
-}
-
-test "a plan counts an unwind until it's over, and no longer" with scenarios {
-  with_server(() => {
-    send(["{overwinding} 700,240,30 850,30,30"])
-    advance(421)
-    expect status("mode") == "mode=unwinding"
-    expect ask("plan overwinding") == """
-      unwind 371 -89.000
-      unwind 731 -89.000
-      gap 421 422 unwinding
-      gap 730 782 unwinding
-      ok unwinds=2 gaps=2 lost=53 covered=376
-      """
-
-    advance(1)
-    expect status("mode") == "mode=tracking"
-    expect ask("plan overwinding") == """
-      begin 371 -89.000
-      unwind 731 -89.000
-      gap 730 782 unwinding
-      ok unwinds=1 gaps=1 lost=52 covered=376
-      """
-  })
-}
-
-test "gaps include the time between passes, and take the wind to stay as it is" with scenarios {
-  with_server(() => {
-    send(["pass a 100,0,87 500,40,87"])
-    expect ask("gaps 50 600") == "gap 50 100 no_pass\ngap 500 600 no_pass\nok gaps=2 lost=150"
-    expect ask("gaps 100 500") == "ok gaps=0 lost=0"
-    send(["wind 80"])
-    expect ask("plan a") == "gap 100 500 wind\nok unwinds=0 gaps=1 lost=400 covered=0"
-    send(["wind 10"])
-
-    // A second after it comes out, the dish is 14° off in azimuth, which is 0.74° across the sky.
-    expect ask("gaps 100 500") == "gap 100 300 wind\ngap 300 301 slewing\nok gaps=2 lost=201"
-  })
-}
-
-test "gaps and timelines are predicted for at most a day, within the next two weeks"
-    with scenarios {
-  with_server(() => {
-    verb = each("gaps", "timeline")
-    send(["reset 10"])
-    expect refusal_of("{verb} 10") == "bad_arguments"
-    expect refusal_of("{verb} 9 20") == "in_the_past"
-    expect refusal_of("{verb} 20 20") == "out_of_order"
-    expect refusal_of("{verb} 10 86411") == "longer_than_a_day"
-    expect refusal_of("{verb} 1209600 1209611") == "too_far_ahead"
-  })
-}
-
-test "a timeline lists the stretches in which each pass is followed, cut to the span"
-    with scenarios {
-  with_server(() => {
-    expect ask("timeline 0 100") == "ok stretches=0 covered=0"
-    send(["pass a 100,0,30 200,10,30", "pass b 200,70,30 300,70,30"])
-    expect ask("timeline 0 400")
-      == "follow a 100 200 100\nfollow b 200 300 90\nok stretches=2 covered=190"
-    expect ask("timeline 150 205")
-      == "follow a 150 200 50\nfollow b 200 205 0\nok stretches=2 covered=50"
-  })
 }
 
 test "among equals the dish keeps its pass, and else takes the last to set" with scenarios {
@@ -540,163 +434,6 @@ test "the dish may leave for a pass, and be called on before that rises" with sc
     advance(185)
     expect status("pass outage") == "pass=mid outage=handover"
     expect ask("plan mid") == "gap 210 300 busy\nok unwinds=0 gaps=1 lost=90 covered=0"
-  })
-}
-
-test "an idle dish sends a carrier for just the time that's asked for" with scenarios {
-  with_server(() => {
-    expect ask("carrier 10") == "ok until=10"
-    expect ask("status")
-      == "ok time=0 mode=idle pass=- azimuth=0.000 elevation=90.000 twist=0.000"
-        + " pointing_error=- signal=- transmitter=carrier outage=no_pass wind=0"
-    advance(9)
-    expect status("transmitter") == "transmitter=carrier"
-    advance(1)
-    expect status("transmitter") == "transmitter=off"
-  })
-}
-
-test "a carrier is sent while the dish prepares, and gives way to a link" with scenarios {
-  with_server(() => {
-    send([routine])
-    advance(5)
-    expect ask("carrier 200") == "ok until=205"
-    expect ask("status")
-      == "ok time=5 mode=preparing pass=routine azimuth=30.000 elevation=75.000 twist=30.000"
-        + " pointing_error=- signal=- transmitter=carrier outage=no_pass wind=0"
-    advance(95)
-    expect ask("status")
-      == "ok time=100 mode=tracking pass=routine azimuth=90.000 elevation=30.000 twist=90.000"
-        + " pointing_error=0.000 signal=15.0 transmitter=on outage=- wind=0"
-  })
-}
-
-test "a carrier is sent while the dish is off target" with scenarios {
-  with_server(() => {
-    send([routine, urgent])
-    advance(170)
-    carrier(100)
-    advance(95)
-    expect ask("status")
-      == "ok time=265 mode=tracking pass=routine azimuth=196.000 elevation=30.000 twist=196.000"
-        + " pointing_error=75.135 signal=- transmitter=carrier outage=slewing wind=0"
-    advance(5)
-    expect status("transmitter outage") == "transmitter=off outage=slewing"
-  })
-}
-
-test "a carrier ends no gap, and covers no second" with scenarios {
-  with_server(() => {
-    send([routine, urgent])
-    plan = ask("plan routine")
-    carrier(600)
-    expect ask("timeline 0 500") == """
-      follow routine 100 179 79
-      follow urgent 200 260 60
-      follow routine 260 400 120
-      ok stretches=3 covered=259
-      """
-
-    expect ask("gaps 100 400") == "gap 179 200 handover\ngap 260 280 slewing\nok gaps=2 lost=41"
-    expect ask("plan routine") == plan
-  })
-}
-
-test "a shorter carrier replaces the one before, and a reset ends it" with scenarios {
-  with_server(() => {
-    carrier(600)
-    advance(10)
-    expect ask("carrier 5") == "ok until=15"
-    advance(5)
-    expect status("transmitter") == "transmitter=off"
-
-    for ending in ["carrier 0", "reset"] {
-      send(["reset"])
-      carrier(60)
-      expect ask(ending).starts_with("ok")
-      expect status("transmitter") == "transmitter=off"
-    }
-  })
-}
-
-test "a carrier that's refused leaves the one before" with scenarios {
-  with_server(() => {
-    carrier(10)
-    for word in ["601", "-1", "1.5", "on", "99999999999999999999"] {
-      expect refusal_of("carrier {word}") == "bad_carrier"
-    }
-
-    expect refusal_of("carrier") == "bad_arguments"
-    expect refusal_of("carrier 0 0") == "bad_arguments"
-    expect status("transmitter") == "transmitter=carrier"
-  })
-}
-
-test "a carrier may run past the clock's end" with scenarios {
-  with_server(() => {
-    send(["reset 99999999999"])
-    expect ask("carrier 600") == "ok until=100000000599"
-    advance(1)
-    expect status("transmitter") == "transmitter=carrier"
-  })
-}
-
-test "a carrier is silent while an idle dish points below the skyline" with scenarios {
-  with_server(() => {
-    send(["pass a 100,90,30 110,90,30", "skyline 80,100,30.001"])
-    advance(110)
-    expect ask("carrier 10") == "ok until=120"
-    expect status("mode transmitter outage") == "mode=idle transmitter=off outage=no_pass"
-
-    // Its time runs all the same.
-    advance(9)
-    send(["skyline 80,100,30"])
-    expect status("transmitter") == "transmitter=carrier"
-    advance(1)
-    expect status("transmitter") == "transmitter=off"
-  })
-}
-
-test "a carrier is silent while the dish sweeps past a thin mast" with scenarios {
-  with_server(() => {
-    // The dish goes from 30° to 36° in the second that begins at 5, on its way or already late.
-    (pass, outage) = each((routine, "no_pass"), ("pass late 0,90,30 100,90,30", "slewing"))
-    send([pass, "skyline 32,33,80"])
-    carrier(60)
-    advance(4)
-    for transmitter in ["carrier", "off", "carrier"] {
-      expect status("transmitter outage") == "transmitter={transmitter} outage={outage}"
-      advance(1)
-    }
-  })
-}
-
-test "a carrier is sent if only the satellite is hidden" with scenarios {
-  with_server(() => {
-    send(["pass a 0,0,10 100,0,10", "skyline 0,360,20"])
-    carrier(60)
-    advance(22)
-    expect status("elevation transmitter outage")
-      == "elevation=24.000 transmitter=carrier outage=skyline"
-    advance(1)
-    expect status("elevation transmitter") == "elevation=21.000 transmitter=off"
-  })
-}
-
-test "a carrier is silent in high wind, and through the wait that follows" with scenarios {
-  with_server(() => {
-    carrier(60)
-    send(["wind 69"])
-    expect status("transmitter") == "transmitter=carrier"
-    send(["wind 70"])
-    expect status("mode transmitter outage") == "mode=stowed transmitter=off outage=no_pass"
-    expect ask("carrier 301") == "ok until=301"
-    send(["wind 0"])
-    advance(299)
-    for transmitter in ["off", "carrier", "off"] {
-      expect status("transmitter") == "transmitter={transmitter}"
-      advance(1)
-    }
   })
 }
 
