@@ -5,22 +5,65 @@
 import random { Rng }
 import ./model { Flight, Model, Shed, Spot, degrees }
 
-pub const run_size = 60
-
-// The test at the end of this file checks what the seeds below this one reach.
+// The tests at the end of this file check what the runs from the seeds below this one reach.
 pub const known_seeds = 40
+
+const requests_drawn = 60
+const timeline_seconds = 100
+
+// What a run's requests are drawn from. Rivals are short passes that compete for a slower dish.
+pub table Mix | has_priorities: Bool | has_carriers: Bool | has_rivals: Bool {
+  plain       | false                | false              | false
+  priorities  | true                 | false              | false
+  carriers    | true                 | true               | false
+  rivals      | true                 | false              | true
+}
 
 // For a refusal, `reply` ends with its code.
 pub data Exchange { request: Text, reply: Text }
 
+// `options` are for the server, and `models` has the model as each drawn request left it.
+pub data Run { options: List<Text>, exchanges: List<Exchange> = [], models: List<Model> = [] }
+
+// Draws a mount and its requests, and asks for the status and the timeline after each.
+pub fn Run.new(mix: Mix, seed: u64) -> Run {
+  var rng = random.new(seed)
+  var model = some_mount(edit rng, mix)
+  var run = Run { options: options_for(model) }
+  for _ in 0..requests_drawn {
+    drawn = some_exchange(edit rng, edit model, mix)
+    (from, until) = (model.now + 1, model.now + timeline_seconds)
+    run.exchanges.append([
+      drawn,
+      Exchange { request: "status", reply: model.status() },
+      Exchange { request: "timeline {from} {until}", reply: model.timeline(from, until) },
+    ])
+    run.models.push(model)
+  }
+
+  run
+}
+
 fn one_of(edit rng: Rng, choices: [Int]) -> Int { choices[rng.below(choices.size)] }
 
-pub fn some_mount(edit rng: Rng) -> Model {
+fn some_mount(edit rng: Rng, mix: Mix) -> Model {
+  slowdown = if mix.has_rivals { 5 } else { 1 }  // So that the dish has to leave well ahead.
   Model {
     limit: one_of(edit rng, [180_000, 200_500, 270_000, 360_000, 540_000, 720_000]),
-    azimuth_speed: one_of(edit rng, [11_500, 12_000, 30_000, 90_000]),
+    azimuth_speed: one_of(edit rng, [11_500, 12_000, 30_000, 90_000]) / slowdown,
     elevation_speed: one_of(edit rng, [2500, 3000, 20_000]),
   }
+}
+
+fn options_for(model: Model) -> List<Text> {
+  [
+    "--twist-limit",
+    degrees(model.limit),
+    "--azimuth-speed",
+    degrees(model.azimuth_speed),
+    "--elevation-speed",
+    degrees(model.elevation_speed),
+  ]
 }
 
 // The satellite mostly turns one way, so that it often has to be unwound, at up to 12.5° a second.
@@ -57,7 +100,7 @@ fn book(edit rng: Rng, edit model: Model, name: Str, priority: Int?) -> Exchange
 }
 
 // Books a short pass that climbs, and starts soon. A few of these compete for every second.
-pub fn book_rival(edit rng: Rng, edit model: Model) -> Exchange {
+fn book_rival(edit rng: Rng, edit model: Model) -> Exchange {
   (name, priority) = ("p{rng.below(16)}", 1 + rng.below(5))
   (start, bearing) = (model.now + rng.below(40), rng.below(8) * 45_000)
   spots = List.filled_by(2 + rng.below(20), i => Spot { bearing, elevation: 20_000 + 2500 * i })
@@ -96,20 +139,16 @@ fn carrier(edit rng: Rng, edit model: Model) -> Exchange {
   Exchange { request, reply: "ok until={model.now + seconds}" }
 }
 
-pub fn some_exchange(
-  edit rng: Rng,
-  edit model: Model,
-  has_priorities: Bool,
-  has_carriers: Bool,
-) -> Exchange {
-  if has_carriers and rng.below(8) == 0 { return carrier(edit rng, edit model) }
-  if has_priorities and rng.below(3) == 0 {
+fn some_exchange(edit rng: Rng, edit model: Model, mix: Mix) -> Exchange {
+  if mix.has_rivals and rng.below(3) != 0 { return book_rival(edit rng, edit model) }
+  if mix.has_carriers and rng.below(8) == 0 { return carrier(edit rng, edit model) }
+  if mix.has_priorities and rng.below(3) == 0 {
     name = "p{rng.below(8)}"
     priority = some_priority(edit rng)
     return book(edit rng, edit model, name, priority)
   }
 
-  name = "p{rng.below(if has_priorities { 8 } else { 4 })}"
+  name = "p{rng.below(if mix.has_priorities { 8 } else { 4 })}"
   match rng.below(16) {
     0..=3 => book(edit rng, edit model, name, none)
     4 => Exchange { request: "cancel {name}", reply: model.cancel(name) }
@@ -134,23 +173,21 @@ pub fn some_exchange(
   }
 }
 
-fn known_replies(has_priorities: Bool, has_carriers: Bool = false) -> Text {
-  var replies = ""
-  for seed in 0..known_seeds {
-    var rng = random.new(u64(seed))
-    var mount = some_mount(edit rng)
-    for _ in 0..run_size {
-      exchange = some_exchange(edit rng, edit mount, has_priorities, has_carriers)
-      replies.add("{exchange.reply}\n{mount.status()}\n")
-      replies.add("{mount.timeline(mount.now + 1, mount.now + 100)}\n")
-    }
-  }
+fn known_runs(mix: Mix) -> List<Run> {
+  List.filled_by(known_seeds, seed => Run.new(mix, u64(seed)))
+}
 
-  replies
+fn replies_in(runs: [Run]) -> Text {
+  runs.flat_map(run => run.exchanges.map(it => "{it.reply}\n")).join("")
+}
+
+// Whether an overruled pass would have called, in any of the statuses or timelines.
+fn Run.reaches_overruled_call(self) -> Bool {
+  @models.any(it => it.ignores_a_call_before(it.now + timeline_seconds))
 }
 
 test "the known seeds reach every mode, every reason for a gap and the rarer plans" {
-  replies = known_replies(has_priorities: false)
+  replies = replies_in(known_runs(:plain))
   for mode in "idle preparing tracking unwinding stowing stowed".words() {
     expect replies.contains("mode={mode}")
   }
@@ -165,7 +202,7 @@ test "the known seeds reach every mode, every reason for a gap and the rarer pla
 }
 
 test "with priorities, the known seeds reach passes that share the dish" {
-  replies = known_replies(has_priorities: true)
+  replies = replies_in(known_runs(:priorities))
   for part in [" busy\n", "stretches=4", "unwinds=1", "mode=unwinding", "mode=stowed", "overlap"] {
     expect replies.contains(part)
   }
@@ -174,10 +211,17 @@ test "with priorities, the known seeds reach passes that share the dish" {
 }
 
 test "the known seeds reach a carrier in each kind of gap but a stow" {
-  replies = known_replies(has_priorities: true, has_carriers: true)
+  replies = replies_in(known_runs(:carriers))
   for reason in "no_pass skyline handover unwinding slewing".words() {
     expect replies.contains("transmitter=carrier outage={reason}")
   }
 
   expect replies.contains("bad_carrier") and not replies.contains("transmitter=carrier outage=wind")
+}
+
+test "with rivals, the known seeds reach overruled passes and many handovers" {
+  runs = known_runs(:rivals)
+  replies = replies_in(runs)
+  for part in ["outage=handover", " busy\n", "stretches=6"] { expect replies.contains(part) }
+  expect runs.count(run => run.reaches_overruled_call()) >= 5
 }

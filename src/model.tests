@@ -171,18 +171,32 @@ fn Model.choose_way(edit self) {
   @called = if is_called { flight.name } else { none }
 }
 
-// The flight that the dish would leave this one early for.
-fn Model.caller_over(self, flight: Flight) -> Flight? {
+// The higher flights that another second on this one would make the dish late for.
+fn Model.late_for(self, flight: Flight) -> List<Flight> {
   var trial = copy self
   trial.way = @way_for(flight)
   trial.dish = trial.moved_dish()
   trial.now += 1
   trial.way = none
-  callers = @hopefuls().filter(
-    it => it.rank() > flight.rank() and not @rises_under_higher(it) and not trial.can_meet(it)
-  )
+  @hopefuls().filter(it => it.rank() > flight.rank() and not trial.can_meet(it))
+}
+
+// The flight that the dish would leave this one early for.
+fn Model.caller_over(self, flight: Flight) -> Flight? {
+  callers = @late_for(flight).filter(it => not @rises_under_higher(it))
   top = try callers.map(it => it.rank()).max()
   @first_to_rise(callers.filter(it => it.rank() == top))
+}
+
+// Whether the dish will let itself be late for a flight that's overruled, which no reply shows.
+pub fn Model.ignores_a_call_before(self, until: Int) -> Bool {
+  var ahead = copy self
+  while ahead.now < until {
+    if ahead.holder() is some(flight) and not ahead.late_for(flight).is_empty() { return true }
+    ahead.tick()
+  }
+
+  false
 }
 
 fn Model.rises_under_higher(self, flight: Flight) -> Bool {
