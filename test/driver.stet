@@ -45,13 +45,54 @@ pub fn receive(client: net.Conn) -> Text {
   }
 }
 
-pub fn reply_to(client: net.Conn, request: Str) -> Text {
-  client.add("{request}\n".bytes)
+// Sends a request, and doesn't wait for its reply.
+pub fn post(client: net.Conn, request: Str) { client.add("{request}\n".bytes) }
+
+// Sends a request, and returns its reply.
+pub fn ask(client: net.Conn, request: Str) -> Text {
+  post(client, request)
   receive(client)
 }
 
-pub fn ask(client: net.Conn, request: Str, expected: Str = "ok") {
-  reply = reply_to(client, request)
+// Expects the next reply to be exactly this.
+pub fn expect_received(client: net.Conn, expected: Str) {
+  reply = receive(client)
+  if reply != expected {
+    panic("expected {expected.last_bytes(200)}, and got {reply.last_bytes(200)}")
+  }
+}
+
+pub fn expect_reply(client: net.Conn, request: Str, expected: Str) {
+  post(client, request)
+  expect_received(client, expected)
+}
+
+// Sends a request, and expects a plain "ok".
+pub fn send(client: net.Conn, request: Str) {
+  reply = ask(client, request)
+  if reply != "ok" { panic("{request.first_bytes(40)} got {reply}") }
+}
+
+// Sends a request, and checks just how the last line of its reply begins.
+pub fn expect_last_line(client: net.Conn, request: Str, beginning: Str) {
+  reply = ask(client, request)
   last = last_line(reply)
-  if not last.starts_with(expected) { panic("{request.first_bytes(40)} got {last}") }
+  if not last.starts_with(beginning) { panic("{request.first_bytes(40)} got {last}") }
+}
+
+// Connects that many clients, which then all ask at once for the clock to move a second.
+pub fn post_advances(count: Int) -> List<net.Conn> {
+  var clients = List<net.Conn>()
+  for _ in 0..count { clients.push(connect()) }
+  for client in clients { post(client, "advance 1") }
+  clients
+}
+
+// Expects each of those clients to have been given a second of its own, counting on from a time.
+pub fn expect_each_advanced(clients: [net.Conn], from: Int) {
+  var replies = Set<Text>()
+  for client in clients { replies.add(receive(client)) }
+  if replies != Set.of(List.filled_by(clients.size, i => "ok time={from + i + 1}")) {
+    panic("the clients that advanced from {from} got {replies.keys()}")
+  }
 }

@@ -1,22 +1,25 @@
 // Runs the built server on requests that take seconds, since work takes no time in a scene.
 import net
-import ./driver { ask, connect, day, receive, reply_to, start, stop }
+import ./driver {
+  ask, connect, day, expect_each_advanced, expect_last_line, expect_received, post, post_advances,
+  send, start, stop,
+}
 
 // With the slowest dish, each second until 180000 then has to look at the whole schedule.
 fn book_for_slow_seconds(client: net.Conn) {
   for i in 0..9990 {
-    ask(client, "pass p{i} priority=1 {200_000 + 20 * i},0,30 {200_020 + 20 * i},0,30")
+    send(client, "pass p{i} priority=1 {200_000 + 20 * i},0,30 {200_020 + 20 * i},0,30")
   }
 
-  ask(client, "pass h1 priority=5 180000,180,30 180100,180,30")
-  ask(client, "pass h2 priority=9 180001,180,30 180100,180,30")
+  send(client, "pass h1 priority=5 180000,180,30 180100,180,30")
+  send(client, "pass h2 priority=9 180001,180,30 180100,180,30")
 }
 
 // Each second of these passes sweeps over a hundred of the slow skyline's obstacles.
 fn book_for_slow_skyline(client: net.Conn, days: Int) {
   for d in 0..days {
     points = List.filled_by(day / 4 + 1, i => "{d * day + 4 * i},{i % 2 * 170},10").join(" ")
-    for n in 0..16 { ask(client, "pass d{d}n{n} priority=5 {points}") }
+    for n in 0..16 { send(client, "pass d{d}n{n} priority=5 {points}") }
   }
 }
 
@@ -30,55 +33,44 @@ fn slow_skyline() -> Text {
   "skyline {obstacles.join(" ")}"
 }
 
-fn expect_reply(client: net.Conn, expected: Str) {
-  reply = receive(client)
-  if reply != expected { panic("expected {expected}, and got {reply}") }
-}
-
 // The wind's reply has to come by itself, while the long request is still running.
-fn send_with_wind(client: net.Conn, request: Str) {
-  client.add("wind 10\n{request}\n".bytes)
-  expect_reply(client, "ok")
+fn post_with_wind(client: net.Conn, request: Str) {
+  post(client, "wind 10\n{request}")
+  expect_received(client, "ok")
 }
 
 fn try_long_advance(client: net.Conn) {
-  ask(client, "reset")
+  send(client, "reset")
   book_for_slow_seconds(client)
-  send_with_wind(client, "advance 180000")
-  expect_reply(client, "ok time=180000")
+  post_with_wind(client, "advance 180000")
+  expect_received(client, "ok time=180000")
   status = "ok time=180000 mode=tracking pass=h1 azimuth=180.000 elevation=30.000 twist=-180.000"
     + " pointing_error=0.000 signal=15.0 transmitter=on outage=- wind=10"
-  ask(client, "status", status)
+  expect_last_line(client, "status", status)
 }
 
 fn try_long_skyline(client: net.Conn) {
-  ask(client, "reset")
+  send(client, "reset")
   book_for_slow_skyline(client, days: 14)
-  send_with_wind(client, slow_skyline())
-  expect_reply(client, "ok")
+  post_with_wind(client, slow_skyline())
+  expect_received(client, "ok")
   status = "ok time=0 mode=idle pass=- azimuth=0.000 elevation=90.000 twist=0.000"
     + " pointing_error=- signal=- transmitter=off outage=skyline wind=10"
-  ask(client, "status", status)
+  expect_last_line(client, "status", status)
 }
 
 // Whatever takes long, the reply before it comes first. Others can read the mount meanwhile, and
 // see none of the request's work. Their changes are all answered, and none is lost.
 fn try_among_others(client: net.Conn, request: Str, expected: Str, time_after: Int = 0) {
-  ask(client, "wind 10")
-  before = reply_to(client, "status")
-  send_with_wind(client, request)
-  ask(connect(), "status", before)
+  send(client, "wind 10")
+  before = ask(client, "status")
+  post_with_wind(client, request)
+  expect_last_line(connect(), "status", before)
 
-  var others = List<net.Conn>(), times = Set<Text>()
-  for _ in 0..10 { others.push(connect()) }
-  for other in others { other.add("advance 1\n".bytes) }
-  expect_reply(client, expected)
-  for other in others { times.add(receive(other)) }
-  if times != Set.of(List.filled_by(10, i => "ok time={time_after + i + 1}")) {
-    panic("wrong times during {request.first_bytes(40)}")
-  }
-
-  ask(client, "status", "ok time={time_after + 10} ")
+  others = post_advances(10)
+  expect_received(client, expected)
+  expect_each_advanced(others, from: time_after)
+  expect_last_line(client, "status", "ok time={time_after + 10} ")
 }
 
 fn try_each_way_of_running_ahead(client: net.Conn) {
@@ -88,30 +80,30 @@ fn try_each_way_of_running_ahead(client: net.Conn) {
     ("timeline 0 30000", "ok stretches=0 covered=0", 0),
     ("plan early", "gap 29990 30000 busy\nok unwinds=0 gaps=1 lost=10 covered=0", 0),
   ] {
-    ask(client, "reset")
+    send(client, "reset")
     book_for_slow_seconds(client)
-    ask(client, "pass early priority=1 29990,0,30 30000,0,30")
+    send(client, "pass early priority=1 29990,0,30 30000,0,30")
     try_among_others(client, request, expected, time_after)
   }
 }
 
 fn try_skyline_among_others(client: net.Conn) {
-  ask(client, "reset")
+  send(client, "reset")
   book_for_slow_skyline(client, days: 2)
   try_among_others(client, slow_skyline(), "ok")
-  ask(client, "status", "ok time=10 mode=idle ")
+  expect_last_line(client, "status", "ok time=10 mode=idle ")
 }
 
 // There's memory for one report at a time. The listener gives up a wait for it after 30 seconds, or
 // at once if the client has finished sending, which is quicker to test.
 fn try_waiting_for_memory(client: net.Conn) {
   book_for_slow_seconds(client)
-  send_with_wind(client, "timeline 0 30000")
+  post_with_wind(client, "timeline 0 30000")
   other = connect()
-  other.add("gaps 0 1\n".bytes)
+  post(other, "gaps 0 1")
   Net.shutdown(other)
-  expect_reply(other, "gap 0 1 no_pass\nok gaps=1 lost=1")
-  expect_reply(client, "ok stretches=0 covered=0")
+  expect_received(other, "gap 0 1 no_pass\nok gaps=1 lost=1")
+  expect_received(client, "ok stretches=0 covered=0")
 }
 
 fn main() {

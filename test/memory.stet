@@ -3,20 +3,14 @@ import exec
 import net
 import random { Rng }
 import tasks
-import ./driver { ask, connect, day, reply_to, start, stop }
+import ./driver { ask, connect, day, expect_last_line, expect_reply, send, start, stop }
 
-// Unlike a wait for memory, each request here takes far less than this.
-fn prompt_reply(client: net.Conn, request: Str) -> Text {
-  tasks.limit_waits(10s, () => reply_to(client, request))
-}
-
-fn expect_reply(client: net.Conn, request: Str, expected: Str) {
-  if prompt_reply(client, request) != expected { panic("{request} got a wrong reply") }
-}
+// A request that has to wait for memory takes longer than this. The rest take far less.
+const patience = 10s
 
 // Returns false if there's no room.
 fn book(client: net.Conn, request: Str) -> Bool {
-  reply = prompt_reply(client, request)
+  reply = tasks.limit_waits(patience, () => ask(client, request))
   if reply != "ok" and not reply.starts_with("error server_full") { panic("a pass got {reply}") }
   reply == "ok"
 }
@@ -32,23 +26,28 @@ fn try_ten_minute_passes(client: net.Conn) {
     }
 
     if i is not 2999 | 9999 { continue }
-    expect_reply(client, "gaps 0 1", "gap 0 1 slewing\nok gaps=1 lost=1")
-    plan = "begin 1 0.150\ngap 0 26 slewing\nok unwinds=0 gaps=1 lost=26 covered=574"
-    expect_reply(client, "plan p0", plan)
-    expect_reply(client, "timeline 0 600", "follow p0 0 600 574\nok stretches=1 covered=574")
-    expect_reply(client, "passes", "{rows.join("")}ok passes={rows.size}")
-    ask(client, "gaps 0 {day}", "ok gaps=")
+    tasks.limit_waits(patience, () => {
+      expect_reply(client, "gaps 0 1", "gap 0 1 slewing\nok gaps=1 lost=1")
+      plan = "begin 1 0.150\ngap 0 26 slewing\nok unwinds=0 gaps=1 lost=26 covered=574"
+      expect_reply(client, "plan p0", plan)
+      expect_reply(client, "timeline 0 600", "follow p0 0 600 574\nok stretches=1 covered=574")
+      expect_reply(client, "passes", "{rows.join("")}ok passes={rows.size}")
+    })
+
+    expect_last_line(client, "gaps 0 {day}", "ok gaps=")
   }
 }
 
 fn try_day_long_passes(client: net.Conn) {
   for d in 0..14 {
     for n in 0..16 {
-      ask(client, "pass d{d}n{n} priority=5 {d * day},0,10 {(d + 1) * day},90,40")
+      send(client, "pass d{d}n{n} priority=5 {d * day},0,10 {(d + 1) * day},90,40")
     }
   }
 
-  expect_reply(client, "gaps 0 {day}", "gap 0 27 slewing\nok gaps=1 lost=27")
+  tasks.limit_waits(patience, () => {
+    expect_reply(client, "gaps 0 {day}", "gap 0 27 slewing\nok gaps=1 lost=27")
+  })
 }
 
 // Books passes of drawn lengths, after the first day, until even the shortest is refused. They go
@@ -72,26 +71,26 @@ fn fill(client: net.Conn, edit rng: Rng, edit names: List<Text>, edit ends: [Int
 // crosses the twist limit every second, and dips behind the skyline every third.
 fn try_full_server(client: net.Conn, edit rng: Rng, longest: Int) {
   points = List.filled_by(day + 1, time => "{time},{179 + time % 2 * 2},{time % 3 * 4}").join(" ")
-  ask(client, "pass worst {points}")
+  send(client, "pass worst {points}")
   var names = List<Text>(), ends = List.filled(16, day)
   for _ in 0..3 {
     fill(client, edit rng, edit names, edit ends, longest)
     tasks.limit_waits(20s, () => {
-      ask(client, "skyline {List.filled(1000, "170,190,1").join(" ")}")
-      ask(client, "pass again {points}", "error ")
-      ask(client, "passes", "ok passes={names.size + 1}")
-      ask(client, "plan worst", "ok unwinds=86399 gaps=57601 ")
-      ask(client, "gaps 0 {day}", "ok gaps=57601 ")
-      ask(client, "timeline {day} {2 * day}", "ok stretches=")
-      ask(client, "gaps {13 * day} {14 * day}", "ok gaps=")
+      send(client, "skyline {List.filled(1000, "170,190,1").join(" ")}")
+      expect_last_line(client, "pass again {points}", "error ")
+      expect_last_line(client, "passes", "ok passes={names.size + 1}")
+      expect_last_line(client, "plan worst", "ok unwinds=86399 gaps=57601 ")
+      expect_last_line(client, "gaps 0 {day}", "ok gaps=57601 ")
+      expect_last_line(client, "timeline {day} {2 * day}", "ok stretches=")
+      expect_last_line(client, "gaps {13 * day} {14 * day}", "ok gaps=")
     })
 
     rng.shuffle(edit names)
-    for name in names.split_off(names.size / 2) { ask(client, "cancel {name}") }
+    for name in names.split_off(names.size / 2) { send(client, "cancel {name}") }
   }
 
-  ask(client, "reset")
-  ask(client, "pass worst {points}")
+  send(client, "reset")
+  send(client, "pass worst {points}")
 }
 
 // Passes of this length take the most memory for their time, so they can fill even 512 MB.
@@ -105,8 +104,8 @@ fn try_large_full_server(client: net.Conn) {
   }
 
   tasks.limit_waits(20s, () => {
-    ask(client, "skyline {List.filled(1000, "170,190,1").join(" ")}")
-    ask(client, "passes", "ok passes={count}")
+    send(client, "skyline {List.filled(1000, "170,190,1").join(" ")}")
+    expect_last_line(client, "passes", "ok passes={count}")
   })
 }
 
