@@ -1,7 +1,9 @@
 // Predicts what the mount will do if nothing is changed, by running a copy of it ahead.
+import ./booking { Booking }
 import ./clock { Time, day, horizon }
-import ./course { Leg, can_follow, twist_on }
+import ./course { Leg }
 import ./gaps { Gaps, reports }
+import ./legs { Legs, avoids_unwinding, may_go_on }
 import ./link
 import ./mount { Mount, after, has_no_priorities }
 import ./pass { Pass }
@@ -97,7 +99,7 @@ pub fn timeline_between(mount: Mount, from: Time, until: Time) -> Timeline fails
 }
 
 // `seconds` is how much of the pass is still to come.
-pub data Plan { legs: List<Leg>, gaps: Gaps, seconds: Int }
+pub data Plan { legs: Legs, gaps: Gaps, seconds: Int }
 
 // The same as `predicts`, for the link with one pass.
 spec fn predicts_for(gaps: Gaps, mount: Mount, pass: Pass, from: Int, until: Int) -> Bool {
@@ -109,32 +111,10 @@ spec fn predicts_for(gaps: Gaps, mount: Mount, pass: Pass, from: Int, until: Int
     }
 }
 
-// Whether the leg keeps within the limit until the pass ends.
-spec fn lasts(leg: Leg, pass: Pass, limit: Int) -> Bool {
-  every at in leg.time - pass.start..pass.path.size { twist_on(leg, pass, at).abs() <= limit }
-}
-
-spec fn avoids_unwinding(legs: [Leg], pass: Pass, limit: Int) -> Bool {
-  (every leg in legs {
-    if can_follow(pass, 0, limit) { leg.kind is :begin and lasts(leg, pass, limit) }
-  })
-    // What's left of a pass may need no unwinding, even if the whole of it does.
-    and (every leg in legs {
-      if can_follow(pass, leg.time - pass.start, limit) { lasts(leg, pass, limit) }
-    })
-    and every i in 1..legs.size {
-      may_succeed(legs[i - 1], legs[i].kind is :unwind, pass, limit)
-    }
-}
-
-// A leg gives way to an unwind only if no way could have lasted, and to a new beginning only if the
-// pass has a priority, and so can lose the dish.
-spec fn may_succeed(leg: Leg, is_unwind: Bool, pass: Pass, limit: Int) -> Bool {
-  if is_unwind {
-    not can_follow(pass, leg.time - pass.start, limit)
-  } else {
-    pass.priority is not none
-  }
+// Whether the plan's gaps and seconds are for all of the pass that's still to come.
+spec fn predicts_rest(plan: Plan, mount: Mount, pass: Pass) -> Bool {
+  from = max(pass.start, mount.now)
+  predicts_for(plan.gaps, mount, pass, from, pass.end()) and plan.seconds == pass.end() - from
 }
 
 // Whether the mount, if it's left alone, will follow the pass at some time before `until`.
@@ -156,88 +136,67 @@ spec fn comes_true(leg: Leg, mount: Mount, pass: Pass, until: Int) -> Bool {
   }
 }
 
+// Whether each of the legs comes true before `until`, and there's one once the pass has been
+// followed.
+spec fn predicts_legs(legs: [Leg], mount: Mount, booking: Booking, until: Int) -> Bool {
+  (every leg in legs { comes_true(leg, mount, booking.pass, until) })
+    and (legs.is_empty() or booking.rise < booking.set)
+    and will_follow(mount, booking.pass, until) == (until > booking.rise and not legs.is_empty())
+}
+
+// Whether `ahead` is the mount after it has been left alone, at most until the pass ends, and still
+// has what time doesn't change.
+spec fn has_run_ahead(ahead: Mount, mount: Mount, booking: Frozen<Booking>) -> Bool {
+  mount.now <= ahead.now <= booking.pass.end()
+    and after(mount, ahead.now - mount.now) == ahead
+    and ahead.wind == mount.wind
+    and ahead.dish.limits == mount.dish.limits
+    and (ahead.now == booking.pass.end() or ahead.schedule.bookings.has(booking))
+    and if has_no_priorities(mount) { has_no_priorities(ahead) }
+}
+
 pub fn plan(mount: Mount, name: Str) -> Plan fails Refusal {
   claim succeeds == mount.schedule.bookings.any(it => it.pass.name == name)
+  claim every it in mount.schedule.bookings {
+    if succeeds and it.pass.name == name { result == plan_for(mount, it) }
+  }
+
+  booking = mount.schedule.bookings.first_where(it => it.pass.name == name)
+  plan_for(mount, booking else fail Refusal.no_such_pass)
+}
+
+fn plan_for(mount: Mount, booking: Frozen<Booking>) -> Plan {
+  proved require mount.schedule.bookings.has(booking)
 
   // A pass that can be followed without unwinding is planned that way.
-  claim every booking in mount.schedule.bookings {
-    pass = booking.pass
-    if succeeds and pass.name == name {
-      avoids_unwinding(result.legs, pass, mount.dish.limits.twist)
-    }
-  }
+  claim avoids_unwinding(result.legs.list, booking.pass, mount.dish.limits.twist)
 
   // Each leg is one that the mount will follow, and each unwind is under way or still to come.
-  claim every booking in mount.schedule.bookings {
-    pass = booking.pass
-    if succeeds and pass.name == name {
-      every leg in result.legs { comes_true(leg, mount, pass, pass.end()) }
-    }
-  }
+  claim every leg in result.legs.list { comes_true(leg, mount, booking.pass, booking.pass.end()) }
 
   // There's a way around just if the dish comes to follow the pass. Without priorities it always
   // does, unless it's stowed until the pass ends.
-  claim every booking in mount.schedule.bookings {
-    pass = booking.pass
-    if succeeds and pass.name == name {
-      result.legs.is_empty() != will_follow(mount, pass, pass.end())
-    }
+  claim result.legs.list.is_empty() != will_follow(mount, booking.pass, booking.pass.end())
+  claim if has_no_priorities(mount) {
+    result.legs.list.is_empty() == mount.wind.requires_stow(booking.pass.end() - 1)
   }
 
-  claim every booking in mount.schedule.bookings {
-    if succeeds and booking.pass.name == name and has_no_priorities(mount) {
-      result.legs.is_empty() == mount.wind.requires_stow(booking.pass.end() - 1)
-    }
-  }
+  claim predicts_rest(result, mount, booking.pass)
 
-  // Its gaps cover all of the pass that's still to come.
-  claim every booking in mount.schedule.bookings {
-    pass = booking.pass
-    from = max(pass.start, mount.now)
-    if succeeds and pass.name == name {
-      predicts_for(result.gaps, mount, pass, from, pass.end())
-        and result.seconds == pass.end() - from
-    }
-  }
-
-  booking =
-    mount.schedule.bookings.first_where(it => it.pass.name == name) else fail Refusal.no_such_pass
   pass = booking.pass
   from = max(pass.start, mount.now)
-
-  var ahead = copy mount, gaps = Gaps.starting_at(from), legs = List<Leg>()
+  var ahead = copy mount, gaps = Gaps.starting_at(from), legs = Legs.new()
   while ahead.now < pass.end() {
-    invariant mount.now <= ahead.now <= pass.end() and after(mount, ahead.now - mount.now) == ahead
+    invariant has_run_ahead(ahead, mount, booking)
     invariant predicts_for(gaps, mount, pass, from, max(from, ahead.now))
-    invariant ahead.wind == mount.wind and ahead.dish.limits == mount.dish.limits
-    invariant ahead.now == pass.end() or ahead.schedule.bookings.has(booking)
-    invariant avoids_unwinding(legs, pass, mount.dish.limits.twist)
-    invariant every leg in legs { comes_true(leg, mount, pass, ahead.now) }
-    invariant legs.is_empty() or booking.rise < booking.set
-    invariant will_follow(mount, pass, ahead.now)
-      == (ahead.now > booking.rise and not legs.is_empty())
-    invariant if has_no_priorities(mount) { has_no_priorities(ahead) }
-    invariant if has_no_priorities(mount) and ahead.now == pass.end() and legs.is_empty() {
+    invariant predicts_legs(legs.list, mount, booking, ahead.now)
+    invariant avoids_unwinding(legs.list, pass, mount.dish.limits.twist)
+    invariant may_go_on(legs.list, booking, ahead.duty.course, ahead.now)
+    invariant if has_no_priorities(mount) and ahead.now == pass.end() and legs.list.is_empty() {
       mount.wind.requires_stow(pass.end() - 1)
     }
 
-    invariant if ahead.now < pass.end() and legs.last() is some(last) {
-      if ahead.duty.course is some(course) and course.pass.name == pass.name {
-        course.leg.time == last.time or may_succeed(last, course.is_unwinding, pass, course.limit)
-      } else {
-        ahead.now <= booking.rise or pass.priority is not none
-      }
-    }
-
-    if ahead.duty.course is some(course) and course.pass.name == pass.name {
-      if legs.last()?.time != course.leg.time {
-        // An unwind that's over isn't part of what's to come, so the plan begins where it led.
-        legs.push(Leg { ..course.leg, kind: if course.is_unwinding { :unwind } else { :begin } })
-      }
-    } else if ahead.now <= booking.rise {
-      legs.clear()  // A wait that's given up has no begin.
-    }
-
+    legs.record(booking, ahead.duty.course, ahead.now)
     if ahead.now >= from { gaps.record(link.outage_for(ahead, pass)) }
     ahead.tick()
   }

@@ -66,7 +66,7 @@ test "each pass has the fewest unwinds possible" (earlier: Track, track: Track, 
   mount.book(earlier.pass("earlier", 10))
   mount.book(track.pass("later", 1000))
   for (name, expected) in [("earlier", earlier), ("later", track)] {
-    legs = plan(mount, name).legs
+    legs = plan(mount, name).legs.list
     expect legs.count(leg => leg.kind is :begin) == 1
     expect legs.count(leg => leg.kind is :unwind) == fewest_unwinds(expected, limit)
   }
@@ -78,7 +78,7 @@ test "a satellite that circles four times from north takes four unwinds" {
   var mount = new_mount(27)
   mount.book(track.pass("a", 10))
   expect fewest_unwinds(track, 27) == 4
-  expect plan(mount, "a").legs.count(leg => leg.kind is :unwind) == 4
+  expect plan(mount, "a").legs.list.count(leg => leg.kind is :unwind) == 4
 }
 
 type Wind = calm | fresh | gale

@@ -52,12 +52,12 @@ pub fn timeline(timeline: Timeline) -> Text {
 // This can run to megabytes, so it's built in one text.
 pub fn plan(plan: Plan) -> Text {
   var text = ""
-  for leg in plan.legs {
+  for leg in plan.legs.list {
     text.add("{leg.kind.name} {leg.time} {angle.format(leg.twist)}\n")
   }
 
   add_gap_rows(edit text, plan.gaps)
-  unwinds = plan.legs.count(leg => leg.kind is :unwind)
+  unwinds = plan.legs.list.count(leg => leg.kind is :unwind)
   covered = plan.seconds - plan.gaps.seconds()
   text.add("ok unwinds={unwinds} {gap_totals(plan.gaps)} covered={covered}\n")
   text
