@@ -16,6 +16,19 @@ pub fn Duty.is_for(self, booking: Booking, now: Time) -> Bool {
   @course is some(course) and course.is_for(booking, now)
 }
 
+// Returns the course, if the dish left another pass early for it.
+fn Duty.called(self) -> read Course? {
+  if @was_called { try @course } else { none }
+}
+
+// Whether the pass counts as up, risen or not, because the dish left another early for it.
+pub fn Duty.counts_as_up(self, booking: Booking, now: Time) -> Bool {
+  @called() is some(course) and course.is_for(booking, now)
+}
+
+// Returns a time by which each pass that's up, or counts as up, will have risen.
+pub fn Duty.all_risen_by(self, now: Time) -> Int { max(@called()?.rise else now, now) }
+
 pub spec fn outranks(booking: Booking, pass: Pass, now: Time) -> Bool {
   booking.pass.rank() > pass.rank() and booking.wants_dish(now)
 }

@@ -39,7 +39,7 @@ pub fn decide(schedule: Schedule, held: Duty, now: Time, dish: Dish) -> Duty {
   }
 
   var booking = first_in_line(schedule, held, now) else return Duty { review_at: last_time }
-  var was_called = held.was_called and held.is_for(booking, now)
+  var was_called = held.counts_as_up(booking, now)
 
   // Turning to a pass that calls can make the dish late for a still higher one.
   loop {
@@ -104,16 +104,16 @@ fn first_in_line(schedule: Schedule, held: Duty, now: Time) -> Frozen<Booking>? 
   claim if result is some(first) { schedule.bookings.has(first) and first.wants_dish(now) }
   claim every other in schedule.bookings { is_not_before(other, result, held, now) }
 
-  // A pass that starts after this doesn't count as up.
-  up_by = if held.was_called and held.course is some(course) { max(course.rise, now) } else { now }
+  risen_by = held.all_risen_by(now)
   var best: Frozen<Booking>? = none
   for at, booking in schedule.bookings {
     invariant if best is some(first) { schedule.bookings.has(first) and first.wants_dish(now) }
     invariant every i in 0..at { is_not_before(schedule.bookings[i], best, held, now) }
 
     if best is some(other) {
-      if booking.pass.start > max(other.rise, up_by) { break }
-      if place_in_line(other, held, now) < place_in_line(booking, held, now) { continue }
+      // Passes are in order of start, so none from here on can be up as soon as the best.
+      if booking.pass.start > max(other.rise, risen_by) { break }
+      if is_ahead_in_line(other, booking, held, now) { continue }
     }
 
     if booking.wants_dish(now) { best = booking }
@@ -169,11 +169,7 @@ fn first_caller(
       and booking.wants_dish(now)
       and now + 1 + booking.slew_from(next) > booking.rise
     if not is_calling { continue }
-    if best is some(other)
-        and place_as_caller(other, held, now) < place_as_caller(booking, held, now) {
-      continue
-    }
-
+    if best is some(other) and is_ahead_as_caller(other, booking, held, now) { continue }
     if not survey.finds_overruled(schedule, at, now) { best = booking }
   }
 
@@ -215,16 +211,29 @@ fn next_review(schedule: Schedule, holder: Booking, now: Time, dish: Dish) -> In
   review_at
 }
 
-// In each of these orders, the least comes first.
-fn place_in_line(booking: Booking, held: Duty, now: Time) -> (Int, Int, (Bool, Int, Str)) {
-  up_from = if held.was_called and held.is_for(booking, now) { now } else { max(booking.rise, now) }
-  (up_from, -booking.pass.rank(), place_among_equals(booking, held, now))
+// The first to be up comes first, and then the higher.
+fn is_ahead_in_line(a: Booking, b: Booking, held: Duty, now: Time) -> Bool {
+  (a_wait, b_wait) = (seconds_until_up(a, held, now), seconds_until_up(b, held, now))
+  if a_wait != b_wait { return a_wait < b_wait }
+  if a.pass.rank() != b.pass.rank() { return a.pass.rank() > b.pass.rank() }
+  wins_tie(a, b, held, now)
 }
 
-fn place_as_caller(booking: Booking, held: Duty, now: Time) -> (Int, Int, (Bool, Int, Str)) {
-  (-booking.pass.rank(), booking.rise, place_among_equals(booking, held, now))
+fn seconds_until_up(booking: Booking, held: Duty, now: Time) -> Int {
+  if booking.rise <= now or held.counts_as_up(booking, now) { 0 } else { booking.rise - now }
 }
 
-fn place_among_equals(booking: Booking, held: Duty, now: Time) -> (Bool, Int, Str) {
-  (not held.is_for(booking, now), -booking.set, booking.pass.name)
+// The higher comes first, and then the first to rise.
+fn is_ahead_as_caller(a: Booking, b: Booking, held: Duty, now: Time) -> Bool {
+  if a.pass.rank() != b.pass.rank() { return a.pass.rank() > b.pass.rank() }
+  if a.rise != b.rise { return a.rise < b.rise }
+  wins_tie(a, b, held, now)
+}
+
+// The pass that has the dish wins, or else the last to set, and then the first by name.
+fn wins_tie(a: Booking, b: Booking, held: Duty, now: Time) -> Bool {
+  (a_has_dish, b_has_dish) = (held.is_for(a, now), held.is_for(b, now))
+  if a_has_dish != b_has_dish { return a_has_dish }
+  if a.set != b.set { return a.set > b.set }
+  a.pass.name < b.pass.name
 }
