@@ -170,7 +170,8 @@ fn first_caller(
       and now + 1 + booking.slew_from(next) > booking.rise
     if not is_calling { continue }
     if best is some(other) and is_ahead_as_caller(other, booking, held, now) { continue }
-    if not survey.finds_overruled(schedule, at, now) { best = booking }
+    survey.move_to(schedule, at)
+    if not survey.is_on_overruled(schedule, now) { best = booking }
   }
 
   best
@@ -200,7 +201,8 @@ fn next_review(schedule: Schedule, holder: Booking, now: Time, dish: Dish) -> In
       to_spare = booking.rise - now - booking.slew_from(dish)
       call_at = now + to_spare.floor_div(2)
       if call_at >= review_at { continue }
-      review_at = if survey.finds_overruled(schedule, at, now) {
+      survey.move_to(schedule, at)
+      review_at = if survey.is_on_overruled(schedule, now) {
         min(review_at, booking.rise)
       } else {
         call_at
