@@ -1,6 +1,6 @@
 // A booked pass, and when it's up.
 import ./angle { Elevation, full_turn }
-import ./dish { Dish, TwistLimit, is_one_second_on, seconds_to, strays_by_a_second }
+import ./dish { Dish, TwistLimit, is_one_second_on, seconds_to, prove_strays_by_a_second }
 import ./pass { Pass }
 import ./skyline { Skyline, is_hidden }
 import ./winding { are_longest_lasting, is_best, twist_for }
@@ -67,7 +67,13 @@ pub spec fn can_meet(booking: Booking, dish: Dish, seconds: Int) -> Bool {
 }
 
 // A second of turning, in any direction, leaves the dish at most a second further off.
-pub proof fn can_still_meet(booking: Booking, dish: Dish, next: Dish, seconds: Int, later: Int) {
+pub proof fn prove_can_still_meet(
+  booking: Booking,
+  dish: Dish,
+  next: Dish,
+  seconds: Int,
+  later: Int,
+) {
   require is_one_second_on(next, dish) and later > seconds
   claim if can_meet(booking, dish, seconds) { can_meet(booking, next, later) }
 
@@ -75,12 +81,12 @@ pub proof fn can_still_meet(booking: Booking, dish: Dish, next: Dish, seconds: I
   prove every winding in booking.windings {
     seconds_to_rising(booking, next, winding) <= seconds_to_rising(booking, dish, winding) + 1
   } by {
-    strays_by_a_second(dish, next, point.bearing + winding * full_turn, point.elevation)
+    prove_strays_by_a_second(dish, next, point.bearing + winding * full_turn, point.elevation)
   }
 }
 
 // Time enough to reach any position within the limit is time enough to meet any pass.
-pub proof fn can_meet_in_time(booking: Booking, dish: Dish, seconds: Int) {
+pub proof fn prove_can_meet_in_time(booking: Booking, dish: Dish, seconds: Int) {
   require booking.limit == dish.limits.twist
   require every twist: Int, elevation: Elevation {
     if twist.abs() <= dish.limits.twist { seconds_to(dish, twist, elevation) <= seconds }

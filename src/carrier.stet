@@ -7,7 +7,7 @@ import ./skyline { Skyline }
 import ./wind { WindSpeed }
 
 // These are what the replies are made of, besides the mount's own fields.
-pub proof fn changes_no_report(a: Mount, b: Mount, pass: Pass) {
+pub proof fn prove_changes_no_report(a: Mount, b: Mount, pass: Pass) {
   require is_same_but_for_carrier(a, b)
   claim a.mode() == b.mode() and a.reported() == b.reported() and a.followed() == b.followed()
   claim link.outage(a) == link.outage(b) and link.outage_for(a, pass) == link.outage_for(b, pass)
@@ -15,13 +15,13 @@ pub proof fn changes_no_report(a: Mount, b: Mount, pass: Pass) {
   claim identical(link.signal(a), link.signal(b))
 }
 
-pub proof fn changes_no_future(a: Mount, b: Mount, seconds: Int) {
+pub proof fn prove_changes_no_future(a: Mount, b: Mount, seconds: Int) {
   require is_same_but_for_carrier(a, b)
   claim if after(a, seconds) is some(later_a) and after(b, seconds) is some(later_b) {
     is_same_but_for_carrier(later_a, later_b)
   }
 
-  if seconds > 0 { changes_no_future(a, b, seconds - 1) }
+  if seconds > 0 { prove_changes_no_future(a, b, seconds - 1) }
 }
 
 pub type Change = book(Frozen<Pass>) | cancel(Text) | build(Frozen<Skyline>) | blow(WindSpeed)
@@ -42,7 +42,7 @@ fn apply(edit mount: Mount, change: Change) -> Refusal? {
 }
 
 // Nothing calls this. It's not a `proof fn`, since those can't call a method that edits.
-pub fn changes_no_later_request(edit a: Mount, edit b: Mount, change: Change) -> Bool {
+pub fn prove_changes_no_later_request(edit a: Mount, edit b: Mount, change: Change) -> Bool {
   proved require is_same_but_for_carrier(a, b)
   claim result and is_same_but_for_carrier(a, b)
 

@@ -46,7 +46,7 @@ pub spec fn seconds_to(dish: Dish, twist: Int, elevation: Int) -> Int {
 }
 
 // That's true to how the dish turns: each second takes one off, and it's there when none is left.
-pub proof fn counts_down(dish: Dish, twist: Int, elevation: Elevation) {
+pub proof fn prove_counts_down(dish: Dish, twist: Int, elevation: Elevation) {
   require -dish.limits.twist <= twist <= dish.limits.twist
   claim seconds_to(dish.turned_toward(twist, elevation), twist, elevation)
     == max(seconds_to(dish, twist, elevation) - 1, 0)
@@ -60,7 +60,7 @@ pub spec fn is_one_second_on(next: Dish, dish: Dish) -> Bool {
     and (next.elevation - dish.elevation).abs() <= dish.limits.elevation_speed
 }
 
-pub proof fn strays_by_a_second(dish: Dish, next: Dish, twist: Int, elevation: Int) {
+pub proof fn prove_strays_by_a_second(dish: Dish, next: Dish, twist: Int, elevation: Int) {
   require is_one_second_on(next, dish)
   claim seconds_to(next, twist, elevation) <= seconds_to(dish, twist, elevation) + 1
 }

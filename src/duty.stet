@@ -1,5 +1,5 @@
 // Which pass has the dish, and the terms in which claims say that it should.
-import ./booking { Booking, can_meet, can_still_meet }
+import ./booking { Booking, can_meet, prove_can_still_meet }
 import ./clock { Time, last_time }
 import ./course { Course, begins_well, continues, is_current, moved_on }
 import ./dish { Dish, is_one_second_on }
@@ -127,7 +127,13 @@ pub spec fn takes_none_overruled(duty: Duty, before: Duty, schedule: Schedule, n
 }
 
 // While no higher pass can call, any course leaves time for them all.
-pub proof fn is_on_time(course: Course, until: Int, schedule: Schedule, now: Time, dish: Dish) {
+pub proof fn prove_leaves_time(
+  course: Course,
+  until: Int,
+  schedule: Schedule,
+  now: Time,
+  dish: Dish,
+) {
   require course.limit == dish.limits.twist and until > now
   require is_safe_until(until, course.pass, schedule, now, dish)
   claim leaves_time(course, schedule, now, dish)
@@ -137,7 +143,7 @@ pub proof fn is_on_time(course: Course, until: Int, schedule: Schedule, now: Tim
       can_meet(other, moved_on(course, dish), other.rise - now - 1)
     }
   } by {
-    can_still_meet(
+    prove_can_still_meet(
       other,
       dish,
       moved_on(course, dish),
@@ -149,7 +155,7 @@ pub proof fn is_on_time(course: Course, until: Int, schedule: Schedule, now: Tim
 
 // A second passing, whichever way the dish turns, brings no call forward. `rest` is what it leaves
 // of the schedule.
-pub proof fn stays_safe(
+pub proof fn prove_stays_safe(
   until: Int,
   pass: Pass,
   schedule: Schedule,
@@ -169,7 +175,7 @@ pub proof fn stays_safe(
   prove every other in rest.bookings {
     if outranks(other, pass, now + 1) { can_wait(other, until, rest, now + 1, next) }
   } by {
-    can_still_meet(
+    prove_can_still_meet(
       other,
       dish,
       next,

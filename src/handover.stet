@@ -1,10 +1,10 @@
 // Decides which pass has the dish.
-import ./booking { Booking, can_meet, can_meet_in_time }
+import ./booking { Booking, can_meet, prove_can_meet_in_time }
 import ./clock { Time, last_time }
 import ./course { Course, is_current, moved_on }
 import ./dish { Dish }
 import ./duty {
-  Duty, can_wait, is_booked, is_for_dish, is_holding, is_on_time, is_recent, is_safe_until,
+  Duty, can_wait, is_booked, is_for_dish, is_holding, prove_leaves_time, is_recent, is_safe_until,
   is_soonest, is_steered, leaves_time, outranks, takes_none_overruled,
 }
 import ./overruled { Survey, is_overruled, is_survey_of }
@@ -54,7 +54,7 @@ pub fn decide(schedule: Schedule, held: Duty, now: Time, dish: Dish) -> Duty {
     course = course_for(booking, held, now, dish)
     duty = Duty { course, was_called, review_at: next_review(schedule, booking, now, dish) }
     if duty.review_at > now {
-      proof is_on_time(course, duty.review_at, schedule, now, dish)
+      proof prove_leaves_time(course, duty.review_at, schedule, now, dish)
       return duty
     }
 
@@ -147,7 +147,7 @@ fn first_caller(
   prove every it in schedule.bookings {
     if not near.has(it) { can_meet(it, next, it.rise - now - 1) }
   } by {
-    can_meet_in_time(it, next, it.rise - now - 1)
+    prove_can_meet_in_time(it, next, it.rise - now - 1)
   }
 
   var best: Frozen<Booking>? = none, survey = Survey.new()

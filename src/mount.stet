@@ -5,8 +5,8 @@ import ./clock { Time, horizon, last_time }
 import ./course { can_follow, is_current, twist_on }
 import ./dish { Dish, Limits }
 import ./duty {
-  Duty, is_booked, is_for_dish, is_holding, is_on_time, is_recent, is_safe_until, is_soonest,
-  is_steered, leaves_time, stays_safe, takes_none_overruled,
+  Duty, is_booked, is_for_dish, is_holding, prove_leaves_time, is_recent, is_safe_until, is_soonest,
+  is_steered, leaves_time, prove_stays_safe, takes_none_overruled,
 }
 import ./handover
 import ./overruled { is_overruled }
@@ -188,11 +188,11 @@ pub fn Mount.tick(edit self) {
     steer(edit @duty, @schedule, @wind, @now, @dish)
   } else if edit @duty.course is some(course) {
     course.follow(@now, @dish)
-    proof stays_safe(
+    proof prove_stays_safe(
       before.duty.review_at, course.pass, before.schedule, before.now, before.dish, @dish,
       @schedule,
     )
-    proof is_on_time(course, before.duty.review_at, @schedule, @now, @dish)
+    proof prove_leaves_time(course, before.duty.review_at, @schedule, @now, @dish)
   }
 }
 

@@ -144,7 +144,7 @@ fn path_through(points: [Point]) -> List<Direction> {
           and path[j].elevation == from.elevation + climb * (j - (before.size - 1)) / seconds
       }
 
-      proof steps_are_small(turn, second, seconds)
+      proof prove_steps_are_small(turn, second, seconds)
       path.push(Direction {
         bearing: bearing + turn * second / seconds,
         elevation: from.elevation + climb * second / seconds,
@@ -162,7 +162,7 @@ fn path_through(points: [Point]) -> List<Direction> {
 }
 
 // One second's part of a turn is never more than the whole turn, however it's rounded.
-proof fn steps_are_small(turn: Int, second: Int, seconds: Int) {
+proof fn prove_steps_are_small(turn: Int, second: Int, seconds: Int) {
   require 1 <= second <= seconds
   claim min(turn, 0) <= turn * second / seconds - turn * (second - 1) / seconds <= max(turn, 0)
 }
