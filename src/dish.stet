@@ -45,7 +45,9 @@ pub spec fn seconds_to(dish: Dish, twist: Int, elevation: Int) -> Int {
   )
 }
 
-// That's true to how the dish turns: each second takes one off, and it's there when none is left.
+// The claims on being in time for a pass are all worded with `seconds_to`, and this is what ties
+// that to how the dish really turns: each second takes one off, and it's there when none is left.
+// It needs no caller, since `stet prove` checks it as it stands.
 pub proof fn prove_counts_down(dish: Dish, twist: Int, elevation: Elevation) {
   require -dish.limits.twist <= twist <= dish.limits.twist
   claim seconds_to(dish.turned_toward(twist, elevation), twist, elevation)

@@ -1,4 +1,7 @@
-// Proves that a test carrier changes no answer but the transmitter's, now or later.
+// Proves that a test carrier changes no answer but the transmitter's, now or later. The carrier
+// itself is in `Mount.set_carrier` and `link.transmitter`.
+//
+// Nothing imports this module. It's here for its claims, which `stet prove` checks.
 import ./link
 import ./mount { Mount, after, is_same_but_for_carrier }
 import ./pass { Pass }
@@ -24,15 +27,20 @@ pub proof fn prove_changes_no_future(a: Mount, b: Mount, seconds: Int) {
   if seconds > 0 { prove_changes_no_future(a, b, seconds - 1) }
 }
 
-pub type Change = book(Frozen<Pass>) | cancel(Text) | build(Frozen<Skyline>) | blow(WindSpeed)
+// The commands that change the mount, apart from its clock and its carrier.
+pub type Change =
+  | book(Frozen<Pass>)
+  | cancel(Text)
+  | set_skyline(Frozen<Skyline>)
+  | set_wind(WindSpeed)
 
 fn apply(edit mount: Mount, change: Change) -> Refusal? {
   {
     match change {
       :book(pass) => mount.book(pass)
       :cancel(name) => mount.cancel(name)
-      :build(skyline) => mount.set_skyline(skyline)
-      :blow(speed) => mount.set_wind(speed)
+      :set_skyline(skyline) => mount.set_skyline(skyline)
+      :set_wind(speed) => mount.set_wind(speed)
     }
   } catch refusal {
     return refusal
@@ -41,7 +49,8 @@ fn apply(edit mount: Mount, change: Change) -> Refusal? {
   none
 }
 
-// Nothing calls this. It's not a `proof fn`, since those can't call a method that edits.
+// A change is accepted or refused alike with any carrier, and leaves the mounts alike too. This
+// isn't a `proof fn` only because those can't call a method that edits.
 pub fn prove_changes_no_later_request(edit a: Mount, edit b: Mount, change: Change) -> Bool {
   proved require is_same_but_for_carrier(a, b)
   claim result and is_same_but_for_carrier(a, b)
