@@ -37,7 +37,12 @@ type Verb =
   | timeline
   | plan
 
-pub fn parse(line: [u8]) -> Command fails Refusal {
+// Only a plain status is sure to be quick. This is asked of the line and not of its command, since
+// parsing a long pass takes time too.
+pub fn may_be_slow(line: [u8]) -> Bool { line != Verb.status.name }
+
+// This takes the line, so that a request doesn't hold that memory while it waits for its turn.
+pub fn parse(take line: List<u8>) -> Command fails Refusal {
   text = line.utf8_lossy()
   words = text.words().list()
   verb = Verb.from_name(words.first() else "") else fail Refusal.unknown_command

@@ -15,6 +15,12 @@ const for_report = 14 << 20
 // memory that still counts as in use.
 const margin = 6 << 20
 
+// The listener grants a reservation only if that and the memory in use fit in this share of the
+// limit. The share isn't documented, and was found by measuring. If it's too high here, a full
+// server has no room for a report, and each list or forecast waits for good. If it's too low,
+// passes that would fit are refused. test/memory.stet fills servers of many sizes to check it.
+fn reservable(limit: Int) -> Int { limit / 64 * 47 }
+
 pub fn is_enough_to_start() -> Bool {
   limit = runtime.read(:memory_limit) else return true
   limit >= least_megabytes << 20
@@ -24,10 +30,7 @@ pub fn is_enough_to_start() -> Bool {
 pub fn has_room_to_book() -> Bool {
   limit = runtime.read(:memory_limit) else return true
   in_use = runtime.read(:memory_long_lived) else panic("memory that has a limit is measured")
-
-  // By measurement, `reserve_memory` goes up to this share of the limit. test/memory.stet checks
-  // it.
-  config.has_memory_for_growth() and in_use + margin + for_report <= limit / 64 * 47
+  config.has_memory_for_growth() and in_use + margin + for_report <= reservable(limit)
 }
 
 // Waits for as long as other clients' requests hold the room. The listener alone would give up.

@@ -33,7 +33,11 @@ pub const options: listener.Options = listener.Options {
 pub fn handle_connection(edit connection: listener.Connection) {
   loop {
     connection.mark_idle()  // A shutdown doesn't wait for a connection that is between requests.
-    answer = run(edit connection, read_request(edit connection)) catch Refusal(refusal) {
+    line = connection.read_line(max_line_size)
+
+    // `send` holds replies back while more requests are waiting. They mustn't wait for a slow one.
+    if command.may_be_slow(line) { connection.flush() }
+    answer = run(edit connection, command.parse(line)) catch Refusal(refusal) {
       // The client may be speaking some other protocol, so nothing more of it is run.
       if refusal is :unknown_command { return connection.send(refusal.reply()) }
       refusal.reply()
@@ -41,15 +45,6 @@ pub fn handle_connection(edit connection: listener.Connection) {
 
     connection.send(answer)
   }
-}
-
-// A request may have to wait for its turn, and doesn't keep its line meanwhile.
-fn read_request(edit connection: listener.Connection) -> Command {
-  line = connection.read_line(max_line_size)
-
-  // Any other request may be slow, and the replies to earlier ones mustn't wait for it.
-  if line != "status" { connection.flush() }
-  command.parse(line)
 }
 
 fn run(edit connection: listener.Connection, request: Command) -> Text {
