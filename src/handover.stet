@@ -150,6 +150,7 @@ fn first_caller(
     prove_can_meet_in_time(it, next, it.rise - now - 1)
   }
 
+  rank = course.pass.rank()
   var best: Frozen<Booking>? = none, survey = Survey.new()
   for at, booking in near {
     invariant if best is some(caller) {
@@ -165,7 +166,7 @@ fn first_caller(
       }
     }
 
-    is_calling = booking.pass.rank() > course.pass.rank()
+    is_calling = booking.pass.rank() > rank
       and booking.wants_dish(now)
       and now + 1 + booking.slew_from(next) > booking.rise
     if not is_calling { continue }
@@ -188,6 +189,7 @@ fn next_review(schedule: Schedule, holder: Booking, now: Time, dish: Dish) -> In
   // The time that the dish has to spare for a pass falls by at most two each second: one for the
   // clock, and one for turning the wrong way.
   longest_slew = dish.longest_slew()
+  rank = holder.pass.rank()
   var survey = Survey.new()
   for at, booking in schedule.bookings {
     invariant is_survey_of(survey, schedule) and survey.at <= at
@@ -197,7 +199,7 @@ fn next_review(schedule: Schedule, holder: Booking, now: Time, dish: Dish) -> In
     }
 
     if booking.pass.start - now - longest_slew >= 2 * (review_at - now) { break }
-    if booking.pass.rank() > holder.pass.rank() and booking.wants_dish(now) {
+    if booking.pass.rank() > rank and booking.wants_dish(now) {
       to_spare = booking.rise - now - booking.slew_from(dish)
       call_at = now + to_spare.floor_div(2)
       if call_at >= review_at { continue }
